@@ -50,13 +50,16 @@ pub data Handoff { from: Note, to: Note }
 
 pub fn Handoff.semitones(self) -> Int { note.interval(@from, @to) }
 
-fn Chord.leaving_note(self, flip: Flip) -> Note {
-  match (@quality, flip) {
-    (_, :parallel) => @third()
-    (:major, :leading_tone) | (:minor, :relative) => @root
-    (:major, :relative) | (:minor, :leading_tone) => @fifth()
-  }
+// Which of the root, the third and the fifth a flip takes out.
+pub table leaving_position(quality: Quality, flip: Flip) -> Int {
+  _      | :parallel     => 1
+  :major | :leading_tone => 0
+  :minor | :leading_tone => 2
+  :major | :relative     => 2
+  :minor | :relative     => 0
 }
+
+fn Chord.leaving_note(self, flip: Flip) -> Note { @notes()[leaving_position(@quality, flip)] }
 
 pub fn Chord.handoff(self, flip: Flip) -> Handoff {
   claim @has(result.from) and not @flipped(flip).has(result.from)

@@ -1,0 +1,95 @@
+// The endless wall of windows, and the triangles that they make. Musicians call it the Tonnetz.
+import ./chord { Chord, Flip, Quality }
+import ./note { Note }
+
+// Each floor's columns begin half a window to the right of those on the floor below.
+pub data Apartment { column: Int, floor: Int }
+
+// A step to the right rises by a fifth, and a step up and to the right by a major third.
+pub fn Apartment.note(self) -> Note {
+  claim result == (7 * @column + 4 * @floor).floor_mod(12)
+
+  note.wrap(7 * note.wrap(@column) + 4 * note.wrap(@floor))
+}
+
+fn Apartment.moved(self, columns: Int, floors: Int) -> Apartment {
+  Apartment { column: @column + columns, floor: @floor + floors }
+}
+
+// The root is at the left end of the level edge. A major triangle points up, and a minor one down.
+pub data Triangle { root: Apartment, quality: Quality }
+
+// The windows of the root, the third and the fifth.
+pub fn Triangle.corners(self) -> [Apartment; 3] {
+  third = if @quality == :major { @root.moved(0, 1) } else { @root.moved(1, -1) }
+  [@root, third, @root.moved(1, 0)]
+}
+
+pub fn Triangle.chord(self) -> Chord { Chord { root: @root.note(), quality: @quality } }
+
+pub proof fn a_triangles_windows_sing_its_chord(triangle: Triangle) {
+  claim every i in 0..3 { triangle.corners()[i].note() == triangle.chord().notes()[i] }
+}
+
+pub fn Triangle.flipped(self, flip: Flip) -> Triangle {
+  claim result.chord() == @chord().flipped(flip)
+
+  root = match (@quality, flip) {
+    (_, :parallel) => @root
+    (:major, :leading_tone) => @root.moved(0, 1)
+    (:minor, :leading_tone) => @root.moved(0, -1)
+    (:major, :relative) => @root.moved(-1, 1)
+    (:minor, :relative) => @root.moved(1, -1)
+  }
+
+  Triangle { root, quality: @quality.opposite() }
+}
+
+pub proof fn a_flip_keeps_two_windows(before: Triangle, flip: Flip) {
+  claim if before.corners() returns lit and before.flipped(flip).corners() returns lit_next {
+    lit.count(corner => lit_next.has(corner)) == 2
+  }
+}
+
+// The window that a flip leaves behind.
+pub fn Triangle.leaving_corner(self, flip: Flip) -> Apartment {
+  claim @corners().has(result) and not @flipped(flip).corners().has(result)
+
+  @corners()[chord.leaving_position(@quality, flip)]
+}
+
+// The edges of the triangles make three sets of parallel lines, and a flip crosses just one line.
+pub fn Triangle.lines_between(self, other: Triangle) -> Int {
+  claim result >= 0 and (result == 0) == (self == other)
+
+  (columns, floors) = (other.root.column - @root.column, other.root.floor - @root.floor)
+  columns.abs() + (columns + floors).abs() + (other.lower_floor() - @lower_floor()).abs()
+}
+
+fn Triangle.lower_floor(self) -> Int {
+  if @quality == :major { @root.floor } else { @root.floor - 1 }
+}
+
+// The next flip on a shortest path across the wall, or none on arrival.
+pub fn Triangle.flip_toward(self, target: Triangle) -> Flip? {
+  claim (result is none) == (self == target)
+  claim if result is some(flip) {
+    @flipped(flip).lines_between(target) == @lines_between(target) - 1
+  }
+
+  if self == target { return none }
+  lines = @lines_between(target)
+  if @flipped(:parallel).lines_between(target) < lines { return :parallel }
+  if @flipped(:leading_tone).lines_between(target) < lines { return :leading_tone }
+  :relative
+}
+
+pub fn Triangle.path_to(self, target: Triangle) -> List<Flip> {
+  var here = self, path = List<Flip>()
+  while here.flip_toward(target) is some(flip) {
+    path.push(flip)
+    here = here.flipped(flip)
+  }
+
+  path
+}
