@@ -1,0 +1,63 @@
+// A walk is a triangle that was lit, and all the flips since. Its start is step 0.
+import ./chord { Chord, Flip }
+import ./wall { Triangle }
+import ./way_home
+
+pub type Walk { pub readonly triangles: List<Triangle>, pub readonly flips: List<Flip> }
+  claim @triangles.size == @flips.size + 1
+  // The light never jumps: each triangle is a flip of the one before.
+  claim every i in 0..@flips.size { @triangles[i + 1] == @triangles[i].flipped(@flips[i]) }
+
+pub fn Walk.new(start: Triangle) -> Walk {
+  claim result.triangles == [start]
+
+  Walk { triangles: [start], flips: [] }
+}
+
+pub fn Walk.along(start: Triangle, flips: [Flip]) -> Walk {
+  var walk = Walk(start)
+  for flip in flips { walk.flip(flip) }
+  walk
+}
+
+pub fn Walk.flip(edit self, flip: Flip) {
+  claim @flips == old @flips + [flip] and @start() == old @start()
+
+  @triangles.push(@here().flipped(flip))
+  @flips.push(flip)
+}
+
+pub fn Walk.start(self) -> Triangle { @triangles[0] }
+
+pub fn Walk.here(self) -> Triangle { @triangles[@flips.size] }
+
+pub fn Walk.chord_at(self, step: Int) -> Chord { @triangles[step].chord() }
+
+// Home is a chord and not a place, so any triangle that sings it will do.
+pub fn Walk.home(self) -> Chord { @start().chord() }
+
+pub fn Walk.way_home(self) -> List<Flip> {
+  claim way_home.destination(@chord_at(@flips.size), result) == @chord_at(0)
+  claim result.size == way_home.distance(@chord_at(@flips.size), @chord_at(0))
+
+  way_home.find(@here().chord(), @home())
+}
+
+// The latest earlier step that had the same chord as this one, if any did.
+pub fn Walk.last_heard(self, step: Int) -> Int? {
+  require 0 <= step < @triangles.size
+  claim (result is none) == (every i in 0..step { @chord_at(i) != @chord_at(step) })
+  claim if result is some(heard) {
+    0 <= heard < step
+      and @chord_at(heard) == @chord_at(step)
+      and (every i in heard + 1..step { @chord_at(i) != @chord_at(step) })
+  }
+
+  for earlier in reverse 0..step {
+    if @chord_at(earlier) == @chord_at(step) { return earlier }
+  }
+
+  none
+}
+
+pub fn Walk.chords_heard(self) -> Int { Set.of(@triangles.map(triangle => triangle.chord())).size }
