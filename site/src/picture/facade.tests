@@ -1,0 +1,26 @@
+import test_tabs { css, open_tab }
+import ../helpers { singers, tile, window_at }
+
+with test_tabs
+
+test "windows rise by fifths to the right, and by major thirds up the wall" {
+  tab = open_tab("/")
+  along = ["-1,0", "0,0", "1,0", "2,0"].flat_map(at => tab.texts(window_at(at)))
+  expect along == ["F", "C", "G", "D"]
+  upward = ["0,-1", "0,0", "0,1", "0,2"].flat_map(at => tab.texts(window_at(at)))
+  expect upward == ["G♯/A♭", "C", "E", "G♯/A♭"]
+  expect tab.texts(tile("0,0,major")) == ["C"] and tab.texts(tile("1,0,minor")) == ["Gm"]
+}
+
+test "a triangle lights its three windows, and just those with the same names glow too" {
+  tab = open_tab("/")
+  expect tab.count(css(".window.singing, .window.glowing")) == 0
+  tab.click(tile("-1,1,minor"))
+  expect singers(tab) == "A C E"
+  for name in ["A", "C", "E"] {
+    expect tab.count(css(".window.glowing", text: name))
+      == tab.count(css(".window", text: name)) - 1
+  }
+
+  expect tab.texts(css(".window.glowing")).all(name => name is "A" | "C" | "E")
+}

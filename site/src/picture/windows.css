@@ -1,0 +1,35 @@
+.window > *, .halo { transition: fill 0.45s, opacity 0.45s }
+
+.lintel { fill: none; stroke: #3a3052; stroke-width: 8; stroke-dasharray: 6.5 1.5 }
+.glass { fill: #161b38 }
+.lamplight { opacity: 0.04 }
+.curtains { fill: #2a2b50 }
+.belonging { fill: #080a1a }
+.frame { fill: none; stroke: #0c0a1b; stroke-width: 3 }
+.sill { fill: #362f50 }
+text { fill: #bdb6d8; font-size: 14px; font-weight: 700; text-anchor: middle }
+
+.glowing .glass { fill: oklch(0.64 0.12 var(--hue)) }
+.glowing .lamplight { opacity: 0.4 }
+.glowing .curtains { fill: oklch(0.46 0.1 var(--hue)) }
+.glowing .belonging { fill: oklch(0.24 0.05 var(--hue)) }
+.glowing .sill { fill: oklch(0.4 0.07 var(--hue)) }
+.glowing text { fill: #fff }
+
+.singing .glass, .singing .sill { fill: oklch(0.84 0.14 var(--hue)) }
+.singing .lamplight { opacity: 1 }
+.singing .curtains { fill: oklch(0.66 0.16 var(--hue)) }
+.singing text { fill: var(--night) }
+
+.halo { opacity: 0 }
+.halo.glowing { opacity: 0.4 }
+.halo.singing { opacity: 1 }
+.halo-colors stop { stop-color: oklch(0.78 0.15 var(--hue)) }
+
+.singer { fill: #1b1228; animation: step-up 0.45s ease-out }
+.eyes { fill: none; stroke: #fff3d6; stroke-width: 1.1; stroke-linecap: round }
+.mouth { fill: #fff3d6 }
+
+@keyframes step-up {
+  from { opacity: 0; translate: 0 14px }
+}
