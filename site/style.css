@@ -13,6 +13,9 @@
 
 body { background: var(--night); color: var(--ink) }
 
+.major { --chord: var(--gold) }
+.minor { --chord: #aec3ff }
+
 /* The notes go once round the color wheel, so a small step in pitch is a small step in color. */
 .note-0 { --hue: 75 }
 .note-1 { --hue: 105 }
@@ -27,5 +30,30 @@ body { background: var(--night); color: var(--ink) }
 .note-10 { --hue: 15 }
 .note-11 { --hue: 45 }
 
-main { display: grid; height: 100dvh }
-.stage { position: relative; overflow: hidden }
+main {
+  display: grid;
+  grid-template: "stage panel" minmax(0, 1fr) "reel reel" auto / minmax(0, 1fr) 23rem;
+  height: 100dvh;
+}
+
+.stage { grid-area: stage; position: relative; overflow: hidden }
+
+/* The wall fades into the dark at its edges. */
+.stage::after {
+  content: "";
+  position: absolute;
+  inset: 0;
+  box-shadow: inset 0 0 6rem 1rem #07061499;
+  pointer-events: none;
+}
+
+h2 {
+  color: var(--faint-ink);
+  font: 600 0.7rem var(--font-sans);
+  letter-spacing: 0.14em;
+  text-transform: uppercase;
+}
+
+@media (prefers-reduced-motion: reduce) {
+  * { animation: none !important; transition: none !important }
+}

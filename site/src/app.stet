@@ -1,8 +1,20 @@
 // Windows in Harmony: an apartment wall whose triangles of windows are chords.
+import widgets/shortcuts
+import ./commands
+import ./panel/panel { Panel }
 import ./picture/facade { Facade }
 
+var listener = shortcuts.Listener()
+
+// A held key counts once, or it would rattle between two chords.
+fn press(event: KeyEvent) {
+  chosen = @listener.press(event, commands.all) else return
+  if not event.repeat { commands.run(chosen) }
+}
+
 view Page() {
-  <main class="dark">
+  <main class="dark" on.keydown={press(event)}>
     <div class="stage"><Facade/></div>
+    <Panel/>
   </main>
 }

@@ -1,5 +1,5 @@
 // Ways for the page tests to find things on the wall, and to read them back.
-import test_tabs { BrowserTab, css }
+import test_tabs { BrowserTab, css, open_tab }
 
 // The triangle at an address such as "0,0,major".
 pub fn tile(address: Str) -> Text { css(".tile[data-at='{address}']") }
@@ -9,3 +9,18 @@ pub fn window_at(address: Str) -> Text { css(".window[data-at='{address}']") }
 
 // The nameplates of the windows that have a singer in them, in alphabetical order.
 pub fn singers(tab: BrowserTab) -> Text { tab.texts(css(".window.singing")).sorted().join(" ") }
+
+pub fn chord_name(tab: BrowserTab) -> Text { tab.texts(css(".chord-name")).join("") }
+
+// Presses keys such as "p l left", in order.
+pub fn play(tab: BrowserTab, keys: Str) {
+  for key in keys.words() { tab.press(key) }
+}
+
+// Opens the page, lights C major and presses these keys.
+pub fn open_and_play(keys: Str) -> BrowserTab {
+  tab = open_tab("/")
+  tab.click("Light C major")
+  play(tab, keys)
+  tab
+}

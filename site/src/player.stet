@@ -1,5 +1,6 @@
 // The walk that's under way, and all that someone can do to it.
 import ./picture/geometry
+import ./rules/chord { Flip }
 import ./rules/walk { Walk }
 import ./rules/wall { Apartment, Triangle }
 
@@ -11,4 +12,16 @@ pub var camera = geometry.center_of(c_major)
 
 pub live lit = @current?.here()
 
-pub fn choose(triangle: Triangle) { @current = Walk(triangle) }
+fn show(take next: Walk) {
+  @camera = geometry.follow(@camera, geometry.center_of(next.here()))
+  @current = next
+}
+
+pub fn choose(triangle: Triangle) { show(Walk(triangle)) }
+
+// On a dark wall there's nothing to flip, so the first key lights a triangle.
+pub fn flip(which: Flip) {
+  var next = copy @current else return choose(c_major)
+  next.flip(which)
+  show(next)
+}

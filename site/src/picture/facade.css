@@ -9,13 +9,20 @@
   touch-action: manipulation;
 }
 
-.mortar { fill: #181428 }
-.brick-0 { fill: #221b34 }
-.brick-1 { fill: #261d37 }
-.brick-2 { fill: #1f1a32 }
+.world { transition: translate 0.9s cubic-bezier(0.2, 0.6, 0.2, 1) }
 
 .tile { cursor: pointer }
-.tile polygon { fill: transparent; stroke: #cfc4ff12; transition: fill 0.2s }
+
+/* The edges are strings of unlit bulbs. */
+.tile polygon {
+  fill: transparent;
+  stroke: #cfc4ff1f;
+  stroke-width: 2.5;
+  stroke-dasharray: 0 12;
+  stroke-linecap: round;
+  transition: fill 0.2s;
+}
+
 .tile text { fill: #9187b3; font: italic 15px var(--font-heading); text-anchor: middle }
 
 @media (hover: hover) {

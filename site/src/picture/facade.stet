@@ -2,7 +2,9 @@
 import ../player
 import ../rules/chord { Quality }
 import ../rules/wall { Apartment, Triangle }
-import ./geometry { Point, view_height, view_width }
+import ./geometry { view_height, view_width }
+import ./lights { Handoff, KeyHints, LitTriangle }
+import ./masonry
 import ./windows { ApartmentWindow, Halo, Light }
 
 live apartments = geometry.apartments_around(player.camera)
@@ -24,45 +26,25 @@ pub view Facade() {
     role="img"
     aria-label="An apartment wall at night, with a note in each window"
   >
-    <defs><BrickPattern/><windows.Gradients/></defs>
+    <defs><masonry.Patterns/><windows.Gradients/></defs>
     <g class="world" style.translate="{-player.camera.x}px {-player.camera.y}px">
-      <Bricks camera={player.camera}/>
+      <masonry.Bricks camera={player.camera}/>
       for apartment in @apartments key apartment {
         <Halo apartment={apartment} light={light_in(apartment)}/>
       }
       for triangle in @triangles key triangle { <Tile triangle={triangle}/> }
+      if player.current is some(walk) { <LitTriangle key={walk.here()} walk={walk}/> }
       for apartment in @apartments key apartment {
         <ApartmentWindow apartment={apartment} light={light_in(apartment)}/>
       }
+      if player.current is some(walk) {
+        <g key={walk.here()}>
+          <KeyHints lit={walk.here()}/>
+          if walk.last_move() is some(move) { <Handoff move={move}/> }
+        </g>
+      }
     </g>
   </svg>
-}
-
-view BrickPattern() {
-  <pattern id="bricks" width="156" height="54" patternUnits="userSpaceOnUse">
-    <rect class="mortar" width="156" height="54"/>
-    for row in 0..6 {
-      for brick in 0..7 {
-        <rect
-          class="brick-{(brick % 6 * (row + 2) + row * row) % 7 % 3}"
-          x={brick * 26 - row % 2 * 13}
-          y={row * 9}
-          width="25"
-          height="8"
-        />
-      }
-    }
-  </pattern>
-}
-
-view Bricks(camera: Point) {
-  <rect
-    x={camera.x - view_width}
-    y={camera.y - view_height}
-    width={2 * view_width}
-    height={2 * view_height}
-    fill="url(#bricks)"
-  />
 }
 
 // The bricks between three windows, which are what someone clicks to choose that chord.

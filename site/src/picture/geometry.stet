@@ -1,9 +1,10 @@
 // Where things are in the picture of the wall. As in SVG, y grows downward.
+import ../rules/chord { Flip }
 import ../rules/wall { Apartment, Triangle }
 
 // These make the triangles almost exactly equilateral.
 const column_width = 156
-const floor_height = 135
+pub const floor_height = 135
 
 pub const view_width = 1100
 pub const view_height = 760
@@ -29,6 +30,31 @@ fn middle(points: [Point]) -> Point {
 }
 
 pub fn center_of(triangle: Triangle) -> Point { middle(corners_of(triangle)) }
+
+// The middle of the edge that a flip turns the triangle over.
+pub fn hinge_of(triangle: Triangle, flip: Flip) -> Point {
+  middle([center_of(triangle), center_of(triangle.flipped(flip))])
+}
+
+// How many degrees clockwise of level that edge is.
+pub table hinge_angle(flip: Flip) -> Int {
+  :parallel     => 0
+  :leading_tone => 60
+  :relative     => -60
+}
+
+// How far the light may stray from the middle of the view. A phone shows little more than this.
+const slack = Point { x: 78, y: 90 }
+
+// Moves the camera just far enough to keep up with the light.
+pub fn follow(camera: Point, light: Point) -> Point {
+  claim (result.x - light.x).abs() <= slack.x and (result.y - light.y).abs() <= slack.y
+
+  Point {
+    x: camera.x.clamp(light.x - slack.x, light.x + slack.x),
+    y: camera.y.clamp(light.y - slack.y, light.y + slack.y),
+  }
+}
 
 // The apartments to draw. They reach past the view, so that it stays full while the camera glides.
 pub fn apartments_around(camera: Point) -> List<Apartment> {

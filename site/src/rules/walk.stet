@@ -33,6 +33,16 @@ pub fn Walk.here(self) -> Triangle { @triangles[@flips.size] }
 
 pub fn Walk.chord_at(self, step: Int) -> Chord { @triangles[step].chord() }
 
+// A flip, and the triangle that it was made from.
+pub data Move { from: Triangle, flip: Flip }
+
+pub fn Move.to(self) -> Triangle { @from.flipped(@flip) }
+
+pub fn Walk.last_move(self) -> Move? {
+  flip = try @flips.last()
+  Move { from: @triangles[@flips.size - 1], flip }
+}
+
 // Home is a chord and not a place, so any triangle that sings it will do.
 pub fn Walk.home(self) -> Chord { @start().chord() }
 

@@ -93,3 +93,14 @@ pub fn Triangle.path_to(self, target: Triangle) -> List<Flip> {
 
   path
 }
+
+pub type Edge = left | level | right
+
+// A triangle that points down is the mirror image of one that points up, so L and R change sides.
+pub table flip_over(quality: Quality, edge: Edge) -> Flip {
+  _      | :level => :parallel
+  :major | :left  => :relative
+  :major | :right => :leading_tone
+  :minor | :left  => :leading_tone
+  :minor | :right => :relative
+}

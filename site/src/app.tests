@@ -1,0 +1,63 @@
+import test_tabs { css, open_tab }
+import ./helpers { chord_name, open_and_play, play, singers }
+
+with test_tabs
+
+test "each key flips C major over one edge" {
+  (key, name, windows, corners) = each(
+    ("p", "C minor", "C D♯/E♭ G", "0,0 78,135 156,0"),
+    ("l", "E minor", "B E G", "78,-135 156,0 234,-135"),
+    ("r", "A minor", "A C E", "-78,-135 0,0 78,-135"),
+  )
+  tab = open_and_play(key)
+  expect chord_name(tab) == name and singers(tab) == windows
+  expect tab.attribute(css(".lit .wash"), "points") == corners
+}
+
+test "the keys are drawn on the edges that they flip over" {
+  tab = open_and_play("")
+  places =
+    ["P", "L", "R"].map(key => tab.attribute(css(".key-hint", text: key), "transform") else "")
+  expect places == ["translate(78 0)", "translate(117 -67)", "translate(39 -67)"]
+  tab.click(css(".key-hint", text: "R"))
+  expect chord_name(tab) == "A minor"
+}
+
+test "the arrows go the way that they point, whichever way up the triangle is" {
+  tab = open_and_play("right right")
+  expect chord_name(tab) == "G major"
+  play(tab, "left left left left")
+  expect chord_name(tab) == "F major"
+  tab.press("down")
+  expect chord_name(tab) == "F minor"
+  tab.press("up")
+  expect chord_name(tab) == "F major"
+}
+
+test "the buttons say where each flip leads, and go there" {
+  tab = open_and_play("p")
+  expect tab.texts(css(".notes li")) == ["C", "E♭", "G"]
+  expect tab.texts(css(".flip"))
+    == ["P ↑ C E♭ to E Parallel", "L ← A♭ G to A♭ Leading tone", "R → E♭ C to B♭ Relative"]
+  tab.click("Relative flip to E♭ major")
+  expect tab.texts(css(".notes li")) == ["E♭", "G", "B♭"]
+}
+
+test "on a dark wall, a flip's key lights C major" {
+  tab = open_tab("/")
+  tab.press("l")
+  expect chord_name(tab) == "C major"
+}
+
+test "a held key flips once, and the browser's shortcuts don't flip" {
+  tab = open_and_play("ctrl+l")
+  tab.key_down("p")
+  tab.key_repeat("p")
+  tab.key_up("p")
+  expect chord_name(tab) == "C minor"
+}
+
+test "the wall doesn't run out" {
+  tab = open_and_play("right ".repeat(26))
+  expect singers(tab) == "B D G"
+}

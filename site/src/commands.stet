@@ -1,0 +1,24 @@
+// The keyboard.
+import widgets/shortcuts { Command }
+import ./player
+import ./rules/chord { Flip }
+import ./rules/wall { Edge }
+
+pub type Action = flip(Flip) | flip_over(Edge)
+
+pub const all: List<Command<Action>> = [
+  Command { id: :flip(:parallel), label: "Parallel flip", keys: "p" },
+  Command { id: :flip(:leading_tone), label: "Leading-tone flip", keys: "l" },
+  Command { id: :flip(:relative), label: "Relative flip", keys: "r" },
+  Command { id: :flip_over(:left), label: "Flip to the left", keys: "left" },
+  Command { id: :flip_over(:right), label: "Flip to the right", keys: "right" },
+  Command { id: :flip_over(:level), label: "Flip over the level edge", keys: "up" },
+  Command { id: :flip_over(:level), label: "Flip over the level edge", keys: "down" },
+]
+
+pub fn run(chosen: Action) {
+  match chosen {
+    :flip(flip) => player.flip(flip)
+    :flip_over(edge) => player.flip(wall.flip_over(player.lit?.quality else :major, edge))
+  }
+}

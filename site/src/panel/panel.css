@@ -1,0 +1,59 @@
+.panel {
+  grid-area: panel;
+  display: flex;
+  flex-direction: column;
+  gap: 1.1rem;
+  padding: 1.4rem 1.4rem 1rem;
+  overflow-y: auto;
+  outline: none;
+  border-left: 0.6rem solid #2e2744;
+  border-image: repeating-linear-gradient(#352c4d 0 26px, #15112a 0 28px) 1;
+  background:
+    url(/stars.svg) top / 100% no-repeat,
+    url(/skyline.svg) bottom / 23rem repeat-x,
+    linear-gradient(#0b0d2a, #171845 60%, #3a2558);
+}
+
+h1 { font-size: 1.55rem; font-weight: 400 }
+h1 i { color: var(--gold) }
+
+.welcome { display: grid; gap: 1rem; color: var(--faint-ink); line-height: 1.6 }
+.lead { color: var(--ink); font: italic 1.3rem / 1.35 var(--font-heading) }
+.welcome button { min-height: 3rem; font-size: 1rem; box-shadow: 0 0 2rem #ffd58a40 }
+
+.now { display: grid; grid-template-columns: 1fr auto; align-items: center; gap: 0.3rem }
+.chord-name { color: var(--chord); font: 2.5rem / 2.8rem var(--font-heading); height: 2.8rem; white-space: nowrap }
+
+.notes { display: flex; gap: 0.3rem; margin: 0; padding: 0; list-style: none }
+.notes li {
+  display: grid;
+  place-items: center;
+  width: 2rem;
+  height: 2.4rem;
+  margin: 0;
+  border-radius: 45% 45% 3px 3px / 22% 22% 3px 3px;
+  background: oklch(0.84 0.13 var(--hue));
+  box-shadow: 0 0 0.9rem oklch(0.8 0.15 var(--hue) / 0.4);
+  color: var(--night);
+  font-weight: 700;
+}
+
+.flips { display: grid; grid-template-columns: repeat(3, 1fr); gap: 0.5rem }
+.flip {
+  display: grid;
+  grid-template-rows: 1.5rem 2rem 1.2rem 1.1rem;
+  justify-content: center;
+  place-items: center;
+  gap: 0;
+  padding: 0.6rem 0.2rem;
+  border: 1px solid #ffffff26;
+  border-radius: 0.7rem;
+  background: #ffffff0d;
+  font-size: 0.85rem;
+  touch-action: manipulation;
+}
+.flip:hover { border-color: var(--gold); background: #ffffff1a }
+.flip strong { color: var(--chord); font: 1.5rem var(--font-heading) }
+.flip small { color: var(--faint-ink); font-size: 0.72rem }
+
+kbd { color: var(--ink); font-weight: 700 }

@@ -1,0 +1,31 @@
+// The bricks and ledges behind the windows.
+import ./geometry { Point, floor_height, view_height, view_width }
+
+pub view Patterns() {
+  <pattern id="bricks" width="156" height="54" patternUnits="userSpaceOnUse">
+    <rect class="mortar" width="156" height="54"/>
+    for row in 0..6 {
+      for brick in 0..7 {
+        shade = (brick % 6 * (row + 2) + row * row) % 7 % 3
+        <rect
+          class="brick-{shade}"
+          x={brick * 26 - row % 2 * 13}
+          y={row * 9}
+          width="25"
+          height="8"
+        />
+      }
+    }
+  </pattern>
+  <pattern id="ledges" width="78" height={floor_height} patternUnits="userSpaceOnUse">
+    <rect class="ledge" y="64" width="77" height="6"/>
+    <rect class="ledge-shadow" y="70" width="78" height="4"/>
+  </pattern>
+}
+
+pub view Bricks(camera: Point) {
+  (x, y) = (camera.x - view_width, camera.y - view_height)
+
+  <rect x={x} y={y} width={2 * view_width} height={2 * view_height} fill="url(#bricks)"/>
+  <rect x={x} y={y} width={2 * view_width} height={2 * view_height} fill="url(#ledges)"/>
+}
