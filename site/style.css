@@ -47,6 +47,17 @@ main {
   pointer-events: none;
 }
 
+.stage-controls {
+  position: absolute;
+  inset: 0.75rem 0.75rem auto auto;
+  z-index: 1;
+  display: flex;
+  gap: 0.3rem;
+  padding: 0.3rem;
+  border-radius: 0.8rem;
+  background: #0b0a1ce6;
+}
+
 h2 {
   color: var(--faint-ink);
   font: 600 0.7rem var(--font-sans);

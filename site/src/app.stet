@@ -1,8 +1,15 @@
 // Windows in Harmony: an apartment wall whose triangles of windows are chords.
 import widgets/shortcuts
+import widgets/tooltips
 import ./commands
 import ./panel/panel { Panel }
 import ./picture/facade { Facade }
+import ./sound/choir
+import ./sound/controls { SoundControls }
+import ./sound/speaker { Speaker }
+import ./sound/synth { Synth }
+
+with Speaker = Synth {}
 
 var listener = shortcuts.Listener()
 
@@ -14,7 +21,11 @@ fn press(event: KeyEvent) {
 
 view Page() {
   <main class="dark" on.keydown={press(event)}>
-    <div class="stage"><Facade/></div>
+    <div class="stage" class.hushed={not choir.is_singing}>
+      <Facade/>
+      <div class="stage-controls"><SoundControls/></div>
+    </div>
     <Panel/>
+    <tooltips.Tooltips/>
   </main>
 }

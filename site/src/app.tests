@@ -1,7 +1,8 @@
 import test_tabs { css, open_tab }
-import ./helpers { chord_name, open_and_play, play, singers }
+import ./helpers { SilentSpeaker, chord_name, open_and_play, play, singers }
+import ./sound/speaker { Speaker }
 
-with test_tabs
+with test_tabs, Speaker = SilentSpeaker {}
 
 test "each key flips C major over one edge" {
   (key, name, windows, corners) = each(

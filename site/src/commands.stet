@@ -3,8 +3,9 @@ import widgets/shortcuts { Command }
 import ./player
 import ./rules/chord { Flip }
 import ./rules/wall { Edge }
+import ./sound/controls
 
-pub type Action = flip(Flip) | flip_over(Edge)
+pub type Action = flip(Flip) | flip_over(Edge) | hush | mute
 
 pub const all: List<Command<Action>> = [
   Command { id: :flip(:parallel), label: "Parallel flip", keys: "p" },
@@ -14,11 +15,15 @@ pub const all: List<Command<Action>> = [
   Command { id: :flip_over(:right), label: "Flip to the right", keys: "right" },
   Command { id: :flip_over(:level), label: "Flip over the level edge", keys: "up" },
   Command { id: :flip_over(:level), label: "Flip over the level edge", keys: "down" },
+  Command { id: :hush, label: "Stop and hush", keys: "escape" },
+  Command { id: :mute, label: "Mute or unmute", keys: "m" },
 ]
 
 pub fn run(chosen: Action) {
   match chosen {
     :flip(flip) => player.flip(flip)
     :flip_over(edge) => player.flip(wall.flip_over(player.lit?.quality else :major, edge))
+    :hush => player.hush()
+    :mute => controls.toggle_mute()
   }
 }

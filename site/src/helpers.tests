@@ -1,5 +1,16 @@
 // Ways for the page tests to find things on the wall, and to read them back.
 import test_tabs { BrowserTab, css, open_tab }
+import ./rules/note { Note }
+import ./sound/speaker { Ensemble, Speaker }
+
+// With this in place of the synthesizer, a test doesn't need Chromium.
+pub data SilentSpeaker {}
+
+pub SilentSpeaker is Speaker {
+  fn start(self, _sung: Note, _slide: Int, _ensemble: Ensemble) {}
+  fn stop(self, _sung: Note) {}
+  fn chime(self, _rung: Note) {}
+}
 
 // The triangle at an address such as "0,0,major".
 pub fn tile(address: Str) -> Text { css(".tile[data-at='{address}']") }

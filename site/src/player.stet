@@ -3,6 +3,7 @@ import ./picture/geometry
 import ./rules/chord { Flip }
 import ./rules/walk { Walk }
 import ./rules/wall { Apartment, Triangle }
+import ./sound/choir
 
 pub const c_major = Triangle { root: Apartment { column: 0, floor: 0 }, quality: :major }
 
@@ -15,6 +16,18 @@ pub live lit = @current?.here()
 fn show(take next: Walk) {
   @camera = geometry.follow(@camera, geometry.center_of(next.here()))
   @current = next
+  sing()
+}
+
+pub fn sing() { choir.sing(@lit?.chord()) }
+
+pub fn hush() { choir.hush() }
+
+task hush_when_hidden {
+  loop {
+    await Window.wait_for(["visibilitychange"])
+    if not Window.is_visible() { hush() }
+  }
 }
 
 pub fn choose(triangle: Triangle) { show(Walk(triangle)) }

@@ -1,11 +1,13 @@
 // The picture of the wall, from the bricks at the back to the labels at the front.
 import ../player
 import ../rules/chord { Quality }
+import ../rules/lighting { Light }
 import ../rules/wall { Apartment, Triangle }
+import ../sound/choir
 import ./geometry { view_height, view_width }
 import ./lights { Handoff, KeyHints, LitTriangle }
 import ./masonry
-import ./windows { ApartmentWindow, Halo, Light }
+import ./windows { ApartmentWindow, Halo }
 
 live apartments = geometry.apartments_around(player.camera)
 
@@ -13,9 +15,7 @@ live triangles =
   @apartments.flat_map(root => Quality.all.map(quality => Triangle { root, quality }))
 
 fn light_in(apartment: Apartment) -> Light {
-  lit = player.lit else return :dark
-  if lit.corners().has(apartment) { return :singing }
-  if lit.chord().has(apartment.note()) { :glowing } else { :dark }
+  lighting.light_in(apartment, player.lit, choir.knocked)
 }
 
 pub view Facade() {
@@ -53,6 +53,7 @@ view Tile(triangle: Triangle) {
 
   <g
     class="tile"
+    role="presentation"
     data-at="{triangle.root.column},{triangle.root.floor},{triangle.quality.name}"
     on.click={player.choose(triangle)}
   >

@@ -1,7 +1,8 @@
 import test_tabs { css, open_tab }
-import ../helpers { singers, tile, window_at }
+import ../helpers { SilentSpeaker, singers, tile, window_at }
+import ../sound/speaker { Speaker }
 
-with test_tabs
+with test_tabs, Speaker = SilentSpeaker {}
 
 test "windows rise by fifths to the right, and by major thirds up the wall" {
   tab = open_tab("/")

@@ -2,7 +2,7 @@
 .lit { animation: appear 0.6s }
 .lit.flipped { animation: fold 0.45s cubic-bezier(0.3, 0.1, 0.2, 1) }
 
-.wash { fill: var(--chord); fill-opacity: 0.3; stroke: var(--chord); stroke-opacity: 0.6 }
+.wash { fill: var(--chord); fill-opacity: 0.42; stroke: var(--chord); stroke-opacity: 0.6 }
 .bulbs, .bulb-glow { fill: none; stroke-dasharray: 0 12; stroke-linecap: round }
 .bulbs { stroke: #fffdf2; stroke-width: 4.5 }
 .bulb-glow { stroke: var(--chord); stroke-width: 11; stroke-opacity: 0.4 }

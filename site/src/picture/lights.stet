@@ -33,6 +33,7 @@ pub view KeyHints(lit: Triangle) {
   for flip in Flip.all {
     <g
       class="key-hint"
+      role="presentation"
       transform={geometry.hinge_of(lit, flip).translation()}
       on.click={player.flip(flip)}
     >

@@ -1,3 +1,4 @@
+.window { cursor: pointer }
 .window > *, .halo { transition: fill 0.45s, opacity 0.45s }
 
 .lintel { fill: none; stroke: #3a3052; stroke-width: 8; stroke-dasharray: 6.5 1.5 }
@@ -7,7 +8,7 @@
 .belonging { fill: #080a1a }
 .frame { fill: none; stroke: #0c0a1b; stroke-width: 3 }
 .sill { fill: #362f50 }
-text { fill: #bdb6d8; font-size: 14px; font-weight: 700; text-anchor: middle }
+text { fill: #bdb6d8; font-size: 15px; font-weight: 700; text-anchor: middle }
 
 .glowing .glass { fill: oklch(0.64 0.12 var(--hue)) }
 .glowing .lamplight { opacity: 0.4 }
@@ -28,7 +29,15 @@ text { fill: #bdb6d8; font-size: 14px; font-weight: 700; text-anchor: middle }
 
 .singer { fill: #1b1228; animation: step-up 0.45s ease-out }
 .eyes { fill: none; stroke: #fff3d6; stroke-width: 1.1; stroke-linecap: round }
-.mouth { fill: #fff3d6 }
+.mouth { fill: #fff3d6; transform-origin: 0 2px; transition: scale 0.3s }
+.head { transform-origin: 0 10px; animation: sway 1.7s ease-in-out infinite alternate }
+:global(.hushed) .head { animation-play-state: paused }
+:global(.hushed) .mouth { scale: 1.2 0.2 }
+
+@keyframes sway {
+  from { rotate: -5deg }
+  to { rotate: 5deg }
+}
 
 @keyframes step-up {
   from { opacity: 0; translate: 0 14px }

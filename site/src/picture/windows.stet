@@ -1,10 +1,9 @@
 // One window of the wall, with whoever and whatever is in it. Each is drawn round the origin.
+import ../rules/lighting { Light }
 import ../rules/note
 import ../rules/wall { Apartment }
+import ../sound/choir
 import ./geometry
-
-// A window glows when another with the same note is singing.
-pub type Light = dark | glowing | singing
 
 const glass = "M -28 30 V -24 Q -28 -38 0 -38 Q 28 -38 28 -24 V 30 Z"
 
@@ -41,8 +40,10 @@ fn pick<T: Copy>(choices: [T], apartment: Apartment) -> T {
 pub view ApartmentWindow(apartment: Apartment, light: Light) {
   <g
     class="window {light.name} note-{apartment.note()}"
+    role="presentation"
     data-at="{apartment.column},{apartment.floor}"
-    transform={geometry.place_of(apartment).translation()}
+    transform="{geometry.place_of(apartment).translation()} scale(0.86)"
+    on.click={choir.knock(apartment.note())}
   >
     <path class="lintel" d="M -33 -25 Q -33 -43 0 -43 Q 33 -43 33 -25"/>
     <path class="glass" d={glass}/>

@@ -1,0 +1,50 @@
+// Which voices have to stop and start when the chord changes, and the pitches that they sing.
+import math
+import ./chord { Chord, Flip }
+import ./note { Note }
+
+// A voice that's in neither list carries on without a break.
+pub data Changes { stopping: List<Note>, starting: List<Note> }
+
+fn only_in(these: Chord?, others: Chord?) -> List<Note> {
+  sung = these else return []
+  other = others else return sung.notes()
+  var found = List<Note>()
+  if not other.has(sung.root) { found.push(sung.root) }
+  if not other.has(sung.third()) { found.push(sung.third()) }
+  if not other.has(sung.fifth()) { found.push(sung.fifth()) }
+  found
+}
+
+// None is silence.
+pub fn changes(before: Chord?, after: Chord?) -> Changes {
+  Changes { stopping: only_in(before, after), starting: only_in(after, before) }
+}
+
+pub proof fn a_flip_changes_one_voice(before: Chord, flip: Flip) {
+  claim changes(before, before.flipped(flip)).stopping == [before.handoff(flip).from]
+  claim changes(before, before.flipped(flip)).starting == [before.handoff(flip).to]
+}
+
+// In a handoff, the new voice picks up the old one's pitch and slides by this many semitones.
+pub fn Changes.slide(self) -> Int {
+  if @stopping is [from] and @starting is [to] { note.interval(from, to) } else { 0 }
+}
+
+// `key` is a MIDI note number, where 60 is middle C.
+pub data Octave { key: Int, loudness: F64 }
+
+const lowest_key = 45
+
+// Some walks rise forever, so a voice with one pitch would sooner or later have to leap back down.
+// Each resident sings in three octaves instead, fading out at the top and in at the bottom, as in a
+// Shepard tone. Every step is then a small one, and a chord sounds the same whenever it comes back.
+pub fn octaves(sung: Note) -> List<Octave> {
+  List.filled_by(3, i => {
+    height = note.wrap(sung - lowest_key) + 12 * i
+    loudness = (1.0 - (math.tau * (F64(height) + 0.5) / 36.0).cos()) / 3.0
+    Octave { key: lowest_key + height, loudness }
+  })
+}
+
+pub fn hertz(key: Int) -> F64 { 440.0 * 2.0.pow(F64(key - 69) / 12.0) }

@@ -1,0 +1,23 @@
+const c_major = Chord { root: 0, quality: :major }
+
+expect changes(none, c_major) == Changes { stopping: [], starting: [0, 4, 7] }
+expect changes(c_major, none) == Changes { stopping: [0, 4, 7], starting: [] }
+expect changes(c_major, c_major.flipped(:leading_tone)).slide() == -1
+expect changes(c_major, Chord { root: 4, quality: :major }).slide() == 0
+expect hertz(69) == 440.0 and hertz(60).to_fixed(2) == "261.63"
+
+test "every note is sung in its own octaves, and is as loud as any other" (sung: Note) {
+  expect octaves(sung).all(octave => octave.key % 12 == sung)
+  expect octaves(sung).sum(octave => octave.loudness).to_fixed(6) == "1.000000"
+}
+
+test "in a handoff, each octave that can be heard has one just a step away to take over" (
+  before: Chord,
+  flip: Flip,
+) {
+  handoff = before.handoff(flip)
+  for octave in octaves(handoff.from) {
+    is_taken_over = octaves(handoff.to).any(next => next.key == octave.key + handoff.semitones())
+    expect is_taken_over or octave.loudness < 0.02
+  }
+}
