@@ -7,6 +7,7 @@
   --ink: #f4eefc;
   --faint-ink: #b4add2;
   --gold: #ffd58a;
+  --again: #ffa6c9;
   --homeward: #8fe8d6;
   --font-heading: "Iowan Old Style", "Palatino Linotype", Palatino, Georgia, "Liberation Serif", serif;
 }

@@ -8,6 +8,8 @@ import ./sound/choir
 import ./sound/controls { SoundControls }
 import ./sound/speaker { Speaker }
 import ./sound/synth { Synth }
+import ./story/reel { Reel }
+import ./story/subtitles { Subtitles }
 
 with Speaker = Synth {}
 
@@ -23,9 +25,11 @@ view Page() {
   <main class="dark" on.keydown={press(event)}>
     <div class="stage" class.hushed={not choir.is_singing}>
       <Facade/>
+      <Subtitles/>
       <div class="stage-controls"><SoundControls/></div>
     </div>
     <Panel/>
+    <Reel/>
     <tooltips.Tooltips/>
   </main>
 }

@@ -35,3 +35,6 @@ pub fn open_and_play(keys: Str) -> BrowserTab {
   play(tab, keys)
   tab
 }
+
+// The strip of film, such as "C P Cm".
+pub fn frames(tab: BrowserTab) -> Text { tab.texts(css(".film li")).join(" ") }

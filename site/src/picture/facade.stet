@@ -7,6 +7,7 @@ import ../sound/choir
 import ./geometry { view_height, view_width }
 import ./lights { Handoff, KeyHints, LitTriangle }
 import ./masonry
+import ./trail { Trail }
 import ./windows { ApartmentWindow, Halo }
 
 live apartments = geometry.apartments_around(player.camera)
@@ -33,7 +34,10 @@ pub view Facade() {
         <Halo apartment={apartment} light={light_in(apartment)}/>
       }
       for triangle in @triangles key triangle { <Tile triangle={triangle}/> }
-      if player.current is some(walk) { <LitTriangle key={walk.here()} walk={walk}/> }
+      if player.current is some(walk) {
+        <LitTriangle key={walk.here()} walk={walk}/>
+        <Trail walk={walk} in_view={@triangles}/>
+      }
       for apartment in @apartments key apartment {
         <ApartmentWindow apartment={apartment} light={light_in(apartment)}/>
       }

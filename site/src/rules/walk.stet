@@ -70,4 +70,11 @@ pub fn Walk.last_heard(self, step: Int) -> Int? {
   none
 }
 
-pub fn Walk.chords_heard(self) -> Int { Set.of(@triangles.map(triangle => triangle.chord())).size }
+// How many times the walk has had each chord, leaving out those that it hasn't had.
+pub fn Walk.visits(self) -> Map<Chord, Int> {
+  var counts = Map<Chord, Int>()
+  for triangle in @triangles { counts.get_or_insert(triangle.chord(), 0) += 1 }
+  counts
+}
+
+pub fn Walk.chords_heard(self) -> Int { @visits().size }

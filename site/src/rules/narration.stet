@@ -1,0 +1,29 @@
+// The sentences that tell what has just happened.
+import ./walk { Move, Walk }
+
+pub fn subtitle(walk: Walk) -> Text {
+  if walk.last_move() is some(move) { return tell_handoff(move) }
+  home = walk.home()
+  names = home.notes().map(sung => home.spell(sung))
+  "{names[0]}, {names[1]} and {names[2]} light up. Flip them with P, L or R."
+}
+
+fn tell_handoff(move: Move) -> Text {
+  (before, after) = (move.from.chord(), move.to().chord())
+  handoff = before.handoff(move.flip)
+  kept =
+    after.notes().filter(sung => sung != handoff.to).map(sung => after.spell(sung)).join(" and ")
+  size = if handoff.semitones().abs() == 1 { "one semitone" } else { "two semitones" }
+  direction = if handoff.semitones() > 0 { "up" } else { "down" }
+  (from, to) = (before.spell(handoff.from), after.spell(handoff.to))
+  "{kept} keep singing. {from} hands off to {to}, {size} {direction}."
+}
+
+// This is none unless the walk has had its latest chord before.
+pub fn return_notice(walk: Walk) -> Text? {
+  heard = try walk.last_heard(walk.flips.size)
+  sung = walk.here().chord()
+  subject = if sung == walk.home() { "Home" } else { sung.name() }
+  place = if walk.triangles[heard] == walk.here() { "the same" } else { "different" }
+  "{subject} again after {walk.flips.size - heard} flips, at {place} windows."
+}

@@ -1,0 +1,45 @@
+.reel { grid-area: reel; min-width: 0; border-top: 1px solid #ffffff14; background: var(--night) }
+
+header { display: flex; flex-wrap: wrap; align-items: center; gap: 0 1rem; min-height: 2.6rem; padding: 0 1rem }
+.tally { font-size: 0.85rem }
+
+/* A reversed row stays scrolled to its far end, where the newest frame is. */
+.film {
+  --sprockets: repeating-linear-gradient(90deg, #3a3456 0 7px, transparent 0 16px);
+  display: flex;
+  flex-direction: row-reverse;
+  align-items: center;
+  height: 4.4rem;
+  overflow-x: auto;
+  outline-offset: -2px;
+  scrollbar-width: thin;
+  background:
+    var(--sprockets) left top 5px / 100% 5px no-repeat,
+    var(--sprockets) left bottom 5px / 100% 5px no-repeat,
+    #04030c;
+}
+
+ol, .leader { margin: 0 auto 0 0; padding: 0 1rem }
+ol { display: flex; flex: none; list-style: none }
+li { display: flex; align-items: center; margin: 0 }
+small, .leader, .earlier { color: var(--faint-ink) }
+small { width: 1.4rem; font-weight: 700; text-align: center }
+.earlier { margin-right: 0.6rem }
+
+.still {
+  display: flex;
+  align-items: center;
+  justify-content: center;
+  gap: 0.3rem;
+  min-width: 3.4rem;
+  height: 2.4rem;
+  padding: 0 0.5rem;
+  border-radius: 4px;
+  background: color-mix(in oklab, var(--chord) 20%, var(--night));
+  color: var(--chord);
+  font: 1.1rem var(--font-heading);
+}
+
+.return-mark { display: flex; font-size: 0.7rem }
+.again .still { box-shadow: 0 0 0 2px var(--again) }
+li:last-child .still { background: var(--chord); color: var(--night) }

@@ -1,0 +1,32 @@
+.subtitles {
+  position: absolute;
+  inset: auto 0 0;
+  z-index: 1;
+  display: grid;
+  justify-items: center;
+  gap: 0.5rem;
+  padding: 2.5rem 1rem 0.9rem;
+  background: linear-gradient(transparent, #0b0a1cf0 65%);
+  text-align: center;
+  text-wrap: balance;
+  pointer-events: none;
+}
+
+.subtitle { font: italic 1.25rem / 1.3 var(--font-heading) }
+
+.notice {
+  display: flex;
+  align-items: center;
+  gap: 0.5rem;
+  padding: 0.35rem 1rem;
+  border-radius: 1.2rem;
+  background: var(--again);
+  box-shadow: 0 0 1.5rem #ffa6c955;
+  color: var(--night);
+  font-weight: 600;
+  animation: rise 0.35s ease-out;
+}
+
+@keyframes rise {
+  from { opacity: 0; translate: 0 0.6rem }
+}

@@ -1,0 +1,20 @@
+// The words at the foot of the wall. A screen reader announces them at each flip.
+import icons { Icon }
+import ../player
+import ../rules/narration
+
+pub view Subtitles() {
+  <div class="subtitles" role="status">
+    if player.current is some(walk) {
+      <p class="sr-only">"{walk.here().chord().name()}."</p>
+      if narration.return_notice(walk) is some(notice) {
+        <p class="notice"><Icon name={icons.repeat}/>{notice}</p>
+      }
+      <p class="subtitle">{narration.subtitle(walk)}</p>
+    } else {
+      <p class="subtitle">
+        "Pick a chord between any three windows, or knock on a window to hear its note."
+      </p>
+    }
+  </div>
+}
