@@ -59,6 +59,8 @@ main {
   background: #0b0a1ce6;
 }
 
+h1, h2, p { margin: 0 }
+
 h2 {
   color: var(--faint-ink);
   font: 600 0.7rem var(--font-sans);

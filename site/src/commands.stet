@@ -5,7 +5,7 @@ import ./rules/chord { Flip }
 import ./rules/wall { Edge }
 import ./sound/controls
 
-pub type Action = flip(Flip) | flip_over(Edge) | hush | mute
+pub type Action = flip(Flip) | flip_over(Edge) | go_home | hush | mute
 
 pub const all: List<Command<Action>> = [
   Command { id: :flip(:parallel), label: "Parallel flip", keys: "p" },
@@ -15,6 +15,7 @@ pub const all: List<Command<Action>> = [
   Command { id: :flip_over(:right), label: "Flip to the right", keys: "right" },
   Command { id: :flip_over(:level), label: "Flip over the level edge", keys: "up" },
   Command { id: :flip_over(:level), label: "Flip over the level edge", keys: "down" },
+  Command { id: :go_home, label: "Walk me home", keys: "h" },
   Command { id: :hush, label: "Stop and hush", keys: "escape" },
   Command { id: :mute, label: "Mute or unmute", keys: "m" },
 ]
@@ -23,6 +24,7 @@ pub fn run(chosen: Action) {
   match chosen {
     :flip(flip) => player.flip(flip)
     :flip_over(edge) => player.flip(wall.flip_over(player.lit?.quality else :major, edge))
+    :go_home => player.go_home()
     :hush => player.hush()
     :mute => controls.toggle_mute()
   }

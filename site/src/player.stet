@@ -7,9 +7,15 @@ import ./sound/choir
 
 pub const c_major = Triangle { root: Apartment { column: 0, floor: 0 }, quality: :major }
 
+const strolling_pace = 650ms
+const homeward_pace = 1s
+
 // This is none while the wall is dark.
 pub var current: Walk? = none
 pub var camera = geometry.center_of(c_major)
+
+// The flips that the page has still to play by itself.
+pub var planned: List<Flip> = []
 
 pub live lit = @current?.here()
 
@@ -21,7 +27,10 @@ fn show(take next: Walk) {
 
 pub fn sing() { choir.sing(@lit?.chord()) }
 
-pub fn hush() { choir.hush() }
+pub fn hush() {
+  stop_playing()
+  choir.hush()
+}
 
 task hush_when_hidden {
   loop {
@@ -30,11 +39,40 @@ task hush_when_hidden {
   }
 }
 
-pub fn choose(triangle: Triangle) { show(Walk(triangle)) }
+fn step(which: Flip) {
+  var next = copy @current else return
+  next.flip(which)
+  show(next)
+}
+
+action play(flips: List<Flip>, pace: Duration) {
+  restart if running
+
+  @planned = flips
+  sing()
+  while not @planned.is_empty() {
+    step(@planned.remove(0))
+    await sleep(pace)
+  }
+}
+
+fn stop_playing() {
+  play.stop()
+  @planned = []
+}
+
+// The first choice lights a triangle. After that, the light walks to each one that's chosen.
+pub fn choose(triangle: Triangle) {
+  here = @lit else return show(Walk(triangle))
+  play(here.path_to(triangle), strolling_pace)
+}
 
 // On a dark wall there's nothing to flip, so the first key lights a triangle.
 pub fn flip(which: Flip) {
-  var next = copy @current else return choose(c_major)
-  next.flip(which)
-  show(next)
+  stop_playing()
+  if @current is none { choose(c_major) } else { step(which) }
+}
+
+pub fn go_home() {
+  if @current is some(current) { play(current.way_home(), homeward_pace) }
 }

@@ -2,6 +2,7 @@
 import ../player
 import ../rules/chord { Chord, Flip, Quality }
 import ../rules/wall
+import ./homeward { Homeward }
 
 pub view Panel() {
   <div class="panel" tabindex="-1">
@@ -11,6 +12,7 @@ pub view Panel() {
       <div class="flips" role="group" aria-label="Flips">
         for flip in Flip.all { <FlipButton from={walk.here().chord()} flip={flip}/> }
       </div>
+      <Homeward walk={walk}/>
     } else {
       <Welcome/>
     }

@@ -36,7 +36,7 @@ pub view Facade() {
       for triangle in @triangles key triangle { <Tile triangle={triangle}/> }
       if player.current is some(walk) {
         <LitTriangle key={walk.here()} walk={walk}/>
-        <Trail walk={walk} in_view={@triangles}/>
+        <Trail walk={walk} planned={player.planned} in_view={@triangles}/>
       }
       for apartment in @apartments key apartment {
         <ApartmentWindow apartment={apartment} light={light_in(apartment)}/>

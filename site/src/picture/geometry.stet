@@ -6,8 +6,8 @@ import ../rules/wall { Apartment, Triangle }
 const column_width = 156
 pub const floor_height = 135
 
-pub const view_width = 1100
-pub const view_height = 760
+pub const view_width = 1000
+pub const view_height = 700
 
 pub data Point { x: Int, y: Int }
 

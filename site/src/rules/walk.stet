@@ -15,6 +15,8 @@ pub fn Walk.new(start: Triangle) -> Walk {
 }
 
 pub fn Walk.along(start: Triangle, flips: [Flip]) -> Walk {
+  claim result.flips == flips and result.start() == start
+
   var walk = Walk(start)
   for flip in flips { walk.flip(flip) }
   walk
@@ -52,6 +54,9 @@ pub fn Walk.way_home(self) -> List<Flip> {
 
   way_home.find(@here().chord(), @home())
 }
+
+// The way home as a walk of its own, which starts where this one ends.
+pub fn Walk.walk_home(self) -> Walk { Walk.along(@here(), @way_home()) }
 
 // The latest earlier step that had the same chord as this one, if any did.
 pub fn Walk.last_heard(self, step: Int) -> Int? {

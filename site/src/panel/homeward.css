@@ -1,0 +1,33 @@
+/* The middle row has one height, so that the buttons stay put as the way changes. */
+.homeward {
+  display: grid;
+  grid-template: auto 2.5rem auto / minmax(0, 1fr);
+  align-items: center;
+  gap: 0.4rem;
+  padding: 0.7rem 0.8rem 0.8rem;
+  border: 1px solid #8fe8d640;
+  border-radius: 0.7rem;
+  background: #8fe8d60f;
+}
+
+header { display: flex; align-items: center; justify-content: space-between; height: 1.3rem }
+.distance { color: var(--homeward); font-size: 0.9rem; font-weight: 600 }
+.promise { color: var(--faint-ink); font-size: 0.85rem; line-height: 1.3 }
+
+.way { display: flex; gap: 0.3rem; margin: 0; padding: 0; list-style: none }
+li { display: flex; align-items: center; gap: 0.2rem; margin: 0 }
+li small { color: var(--homeward); font-weight: 700 }
+li span {
+  min-width: 2rem;
+  padding: 0 0.3rem;
+  border: 1px dashed var(--homeward);
+  border-radius: 1rem;
+  font: 0.95rem / 1.9rem var(--font-heading);
+  text-align: center;
+}
+li:last-child span { border-style: solid; background: var(--homeward); color: var(--night); font-weight: 700 }
+
+.buttons { display: flex; gap: 0.4rem }
+.go { flex: 1; border-color: transparent; background: var(--homeward); color: var(--night) }
+.go:hover:enabled { filter: brightness(1.1) }
+.go:disabled { background: #8fe8d626; color: var(--homeward) }
