@@ -5,7 +5,7 @@ import ./rules/chord { Flip }
 import ./rules/wall { Edge }
 import ./sound/controls
 
-pub type Action = flip(Flip) | flip_over(Edge) | go_home | hush | mute
+pub type Action = flip(Flip) | flip_over(Edge) | go_home | undo | new_walk | hush | mute
 
 pub const all: List<Command<Action>> = [
   Command { id: :flip(:parallel), label: "Parallel flip", keys: "p" },
@@ -16,6 +16,9 @@ pub const all: List<Command<Action>> = [
   Command { id: :flip_over(:level), label: "Flip over the level edge", keys: "up" },
   Command { id: :flip_over(:level), label: "Flip over the level edge", keys: "down" },
   Command { id: :go_home, label: "Walk me home", keys: "h" },
+  Command { id: :undo, label: "Undo", keys: "backspace" },
+  Command { id: :undo, label: "Undo", keys: "mod+z" },
+  Command { id: :new_walk, label: "Turn the lights out for a new walk", keys: "n" },
   Command { id: :hush, label: "Stop and hush", keys: "escape" },
   Command { id: :mute, label: "Mute or unmute", keys: "m" },
 ]
@@ -25,6 +28,8 @@ pub fn run(chosen: Action) {
     :flip(flip) => player.flip(flip)
     :flip_over(edge) => player.flip(wall.flip_over(player.lit?.quality else :major, edge))
     :go_home => player.go_home()
+    :undo => player.take_back()
+    :new_walk => player.lights_out()
     :hush => player.hush()
     :mute => controls.toggle_mute()
   }

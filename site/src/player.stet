@@ -1,4 +1,5 @@
 // The walk that's under way, and all that someone can do to it.
+import extra/undo
 import ./picture/geometry
 import ./rules/chord { Flip }
 import ./rules/walk { Walk }
@@ -14,15 +15,33 @@ const homeward_pace = 1s
 pub var current: Walk? = none
 pub var camera = geometry.center_of(c_major)
 
+// How many times the camera has had too far to glide, and has cut to a new shot instead.
+pub var cuts = 0
+
 // The flips that the page has still to play by itself.
 pub var planned: List<Flip> = []
 
-pub live lit = @current?.here()
+var history = undo.History<Walk?>.new()
 
-fn show(take next: Walk) {
-  @camera = geometry.follow(@camera, geometry.center_of(next.here()))
+pub live lit = @current?.here()
+pub live can_undo = @history.can_undo()
+
+fn show(take next: Walk?) {
+  if next is some(shown) { look_at(shown.here()) }
   @current = next
   sing()
+}
+
+fn look_at(triangle: Triangle) {
+  next = geometry.follow(@camera, geometry.center_of(triangle))
+  if not geometry.can_glide(@camera, next) { @cuts += 1 }
+  @camera = next
+}
+
+// Shows a walk as a step that can be undone.
+fn change_to(take next: Walk?) {
+  if next != @current { @history.record(@current) }
+  show(next)
 }
 
 pub fn sing() { choir.sing(@lit?.chord()) }
@@ -42,7 +61,7 @@ task hush_when_hidden {
 fn step(which: Flip) {
   var next = copy @current else return
   next.flip(which)
-  show(next)
+  change_to(next)
 }
 
 action play(flips: List<Flip>, pace: Duration) {
@@ -63,7 +82,7 @@ fn stop_playing() {
 
 // The first choice lights a triangle. After that, the light walks to each one that's chosen.
 pub fn choose(triangle: Triangle) {
-  here = @lit else return show(Walk(triangle))
+  here = @lit else return change_to(Walk(triangle))
   play(here.path_to(triangle), strolling_pace)
 }
 
@@ -75,4 +94,22 @@ pub fn flip(which: Flip) {
 
 pub fn go_home() {
   if @current is some(current) { play(current.way_home(), homeward_pace) }
+}
+
+// Begins a new walk, whose home is the chord that's lit.
+pub fn move_in() {
+  here = @lit else return
+  stop_playing()
+  change_to(Walk(here))
+}
+
+pub fn lights_out() {
+  stop_playing()
+  change_to(none)
+}
+
+pub fn take_back() {
+  stop_playing()
+  var earlier = copy @current
+  if @history.undo(edit earlier) { show(earlier) }
 }

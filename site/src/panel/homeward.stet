@@ -39,6 +39,14 @@ pub view Homeward(walk: Walk) {
       >
         <Icon name={icons.house}/>"Walk me home"
       </button>
+      <button
+        class="ghost"
+        disabled={is_home}
+        data-tip="Begin a new walk from this chord"
+        on.click={player.move_in()}
+      >
+        "Make this home"
+      </button>
     </div>
   </section>
 }

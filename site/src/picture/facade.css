@@ -9,7 +9,11 @@
   touch-action: manipulation;
 }
 
-.world { transition: translate 0.9s cubic-bezier(0.2, 0.6, 0.2, 1) }
+.world { transition: translate 0.9s cubic-bezier(0.2, 0.6, 0.2, 1); animation: fade-in 0.5s }
+
+@keyframes fade-in {
+  from { opacity: 0 }
+}
 
 .tile { cursor: pointer }
 

@@ -28,7 +28,7 @@ pub view Facade() {
     aria-label="An apartment wall at night, with a note in each window"
   >
     <defs><masonry.Patterns/><windows.Gradients/></defs>
-    <g class="world" style.translate="{-player.camera.x}px {-player.camera.y}px">
+    <g class="world" key={player.cuts} style.translate="{-player.camera.x}px {-player.camera.y}px">
       <masonry.Bricks camera={player.camera}/>
       for apartment in @apartments key apartment {
         <Halo apartment={apartment} light={light_in(apartment)}/>

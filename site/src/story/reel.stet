@@ -2,6 +2,7 @@
 import icons { Icon }
 import ../player
 import ../rules/walk { Walk }
+import ./tools { Tools }
 
 // A walk can go on all night, so the strip has only its latest frames.
 const most_frames = 100
@@ -15,6 +16,7 @@ pub view Reel() {
           "{walk.flips.size.with_noun("flip", "flips")} · {walk.chords_heard()} of 24 chords"
         </p>
       }
+      <Tools/>
     </header>
     <div class="film" tabindex="0" role="group" aria-label="The chords so far">
       if player.current is some(walk) {

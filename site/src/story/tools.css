@@ -1,0 +1,1 @@
+.tools { display: flex; gap: 0.2rem; margin-left: auto }

@@ -1,0 +1,26 @@
+// The buttons that act on the walk as a whole.
+import icons { Icon }
+import ../player
+
+pub view Tools() {
+  <div class="tools">
+    <button
+      class="ghost small"
+      disabled={not player.can_undo}
+      data-tip="Take back the last change"
+      data-tip-keys="Backspace"
+      on.click={player.take_back()}
+    >
+      <Icon name={icons.undo_2}/>"Undo"
+    </button>
+    <button
+      class="ghost small"
+      disabled={player.current is none}
+      data-tip="Turn the lights out"
+      data-tip-keys="N"
+      on.click={player.lights_out()}
+    >
+      <Icon name={icons.lightbulb_off}/>"New walk"
+    </button>
+  </div>
+}

@@ -1,0 +1,48 @@
+import test_tabs { css, open_tab, wait }
+import ../helpers { SilentSpeaker, frames, open_and_play, play, singers, tile }
+import ../sound/speaker { Speaker }
+
+with test_tabs, Speaker = SilentSpeaker {}
+
+test "Undo takes back a flip at a time, and at last puts the lights out" {
+  tab = open_and_play("p l backspace")
+  expect frames(tab) == "C P Cm" and singers(tab) == "C D♯/E♭ G"
+  tab.click("Undo")
+  expect frames(tab) == "C"
+  play(tab, "ctrl+z ctrl+z")
+  expect singers(tab) == "" and tab.is_disabled("Undo")
+  expect Speaker.stop.calls.size == Speaker.start.calls.size
+}
+
+test "one Undo brings back a walk that was cleared, even if it was cleared twice" {
+  tab = open_and_play("p l n n")
+  expect frames(tab) == "" and tab.is_disabled("New walk")
+  tab.click("Undo")
+  expect frames(tab) == "C P Cm L A♭"
+}
+
+test "a walk home doesn't carry on into a new walk" {
+  tab = open_and_play("p r p h")
+  tab.click("New walk")
+  tab.click(tile("1,0,major"))
+  wait(10s)
+  expect frames(tab) == "G"
+}
+
+test "Make this home begins a walk from the chord that's lit" {
+  tab = open_and_play("p l")
+  tab.click("Make this home")
+  play(tab, "r")
+  expect frames(tab) == "A♭ R Fm" and tab.texts(css(".distance")) == ["1 flip to A♭ major"]
+}
+
+test "the camera comes back from far away for a new walk" {
+  tab = open_and_play("right ".repeat(20) + "n p")
+  expect singers(tab) == "C E G"
+}
+
+test "on a dark wall, the keys for a walk do nothing" {
+  tab = open_tab("/")
+  play(tab, "h backspace n escape m m")
+  expect frames(tab) == "" and tab.is_disabled("Undo") and Speaker.start.calls.is_empty()
+}
