@@ -2,6 +2,7 @@
 import extra/undo
 import ./picture/geometry
 import ./rules/chord { Flip }
+import ./rules/scenes { Scene }
 import ./rules/walk { Walk }
 import ./rules/wall { Apartment, Triangle }
 import ./sound/choir
@@ -10,6 +11,7 @@ pub const c_major = Triangle { root: Apartment { column: 0, floor: 0 }, quality:
 
 const strolling_pace = 650ms
 const homeward_pace = 1s
+const scene_pace = 1.2s
 
 // This is none while the wall is dark.
 pub var current: Walk? = none
@@ -20,6 +22,7 @@ pub var cuts = 0
 
 // The flips that the page has still to play by itself.
 pub var planned: List<Flip> = []
+pub var scene: Scene? = none
 
 var history = undo.History<Walk?>.new()
 
@@ -64,20 +67,33 @@ fn step(which: Flip) {
   change_to(next)
 }
 
-action play(flips: List<Flip>, pace: Duration) {
+action play(flips: List<Flip>, pace: Duration, scene: Scene? = none) {
   restart if running
 
   @planned = flips
+  @scene = scene
+  if @current is none {
+    change_to(Walk(c_major))
+    await sleep(pace)
+  }
+
   sing()
   while not @planned.is_empty() {
     step(@planned.remove(0))
     await sleep(pace)
   }
+
+  @scene = none
 }
 
 fn stop_playing() {
   play.stop()
   @planned = []
+  @scene = none
+}
+
+pub fn toggle_scene(chosen: Scene) {
+  if @scene == chosen { stop_playing() } else { play(chosen.flips(), scene_pace, scene: chosen) }
 }
 
 // The first choice lights a triangle. After that, the light walks to each one that's chosen.

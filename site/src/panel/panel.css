@@ -23,6 +23,7 @@ h1 i { color: var(--gold) }
 
 .now { display: grid; grid-template-columns: 1fr auto; align-items: center; gap: 0.3rem }
 .chord-name { color: var(--chord); font: 2.5rem / 2.8rem var(--font-heading); height: 2.8rem; white-space: nowrap }
+.mood { grid-column: 1 / -1; color: var(--faint-ink); font: italic 1.1rem / 1.4rem var(--font-heading) }
 
 .notes { display: flex; gap: 0.3rem; margin: 0; padding: 0; list-style: none }
 .notes li {

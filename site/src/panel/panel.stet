@@ -1,14 +1,16 @@
 // The night sky beside the wall, which has the chord that's sung and the ways on from it.
 import ../player
 import ../rules/chord { Chord, Flip, Quality }
+import ../rules/moods
 import ../rules/wall
+import ./cue_sheet { CueSheet }
 import ./homeward { Homeward }
 
 pub view Panel() {
   <div class="panel" tabindex="-1">
     <h1>"Windows " <i>"in"</i> " Harmony"</h1>
     if player.current is some(walk) {
-      <NowSinging sung={walk.here().chord()}/>
+      <NowSinging sung={walk.here().chord()} home={walk.home()}/>
       <div class="flips" role="group" aria-label="Flips">
         for flip in Flip.all { <FlipButton from={walk.here().chord()} flip={flip}/> }
       </div>
@@ -16,6 +18,7 @@ pub view Panel() {
     } else {
       <Welcome/>
     }
+    <CueSheet/>
   </div>
 }
 
@@ -33,12 +36,13 @@ view Welcome() {
   </section>
 }
 
-view NowSinging(sung: Chord) {
+view NowSinging(sung: Chord, home: Chord) {
   <section class="now" aria-label="The chord">
     <p class="chord-name {sung.quality.name}">{sung.name()}</p>
     <ul class="notes">
       for note in sung.notes() { <li class="note-{note}">{sung.spell(note)}</li> }
     </ul>
+    <p class="mood">{moods.mood(sung, home)}</p>
   </section>
 }
 

@@ -1,4 +1,5 @@
 // The sentences that tell what has just happened.
+import ./scenes
 import ./walk { Move, Walk }
 
 pub fn subtitle(walk: Walk) -> Text {
@@ -25,5 +26,7 @@ pub fn return_notice(walk: Walk) -> Text? {
   sung = walk.here().chord()
   subject = if sung == walk.home() { "Home" } else { sung.name() }
   place = if walk.triangles[heard] == walk.here() { "the same" } else { "different" }
-  "{subject} again after {walk.flips.size - heard} flips, at {place} windows."
+  notice = "{subject} again after {walk.flips.size - heard} flips, at {place} windows."
+  scene = scenes.recognize(walk.flips[heard..]) else return notice
+  "{notice} That was “{scene.title}”."
 }

@@ -17,7 +17,8 @@ test "a return is announced once, and stays marked" {
   tab = open_and_play("r p l p l p")
   expect tab.count(css(".notice, .again, .echo")) == 0
   play(tab, "l")
-  expect tab.texts(css(".notice")) == ["A minor again after 6 flips, at different windows."]
+  expect tab.texts(css(".notice"))
+    == ["A minor again after 6 flips, at different windows. That was “Dark magic”."]
   expect tab.attribute(css(".echo"), "d") == "M 0 -90 Q -18 -370 234 -495"
   play(tab, "r r r l")
   expect tab.count(css(".notice, .echo")) == 0
