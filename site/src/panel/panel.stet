@@ -32,7 +32,7 @@ view Welcome() {
       <kbd>"P"</kbd> ", " <kbd>"L"</kbd> " or " <kbd>"R"</kbd>
       ". Two residents keep singing while the third hands off to a neighbor. That's how film scores slip from wonder into menace."
     </p>
-    <button class="primary" on.click={player.choose(player.c_major)}>"Light C major"</button>
+    <button class="primary" on.click={player.choose(wall.c_major)}>"Light C major"</button>
   </section>
 }
 

@@ -4,13 +4,14 @@ import ../rules/chord { Quality }
 import ../rules/lighting { Light }
 import ../rules/wall { Apartment, Triangle }
 import ../sound/choir
+import ./camera
 import ./geometry { view_height, view_width }
 import ./lights { Handoff, KeyHints, LitTriangle }
 import ./masonry
 import ./trail { Trail }
 import ./windows { ApartmentWindow, Halo }
 
-live apartments = geometry.apartments_around(player.camera)
+live apartments = geometry.apartments_around(camera.position)
 
 live triangles =
   @apartments.flat_map(root => Quality.all.map(quality => Triangle { root, quality }))
@@ -28,8 +29,12 @@ pub view Facade() {
     aria-label="An apartment wall at night, with a note in each window"
   >
     <defs><masonry.Patterns/><windows.Gradients/></defs>
-    <g class="world" key={player.cuts} style.translate="{-player.camera.x}px {-player.camera.y}px">
-      <masonry.Bricks camera={player.camera}/>
+    <g
+      class="world"
+      key={camera.cuts}
+      style.translate="{-camera.position.x}px {-camera.position.y}px"
+    >
+      <masonry.Bricks camera={camera.position}/>
       for apartment in @apartments key apartment {
         <Halo apartment={apartment} light={light_in(apartment)}/>
       }

@@ -1,7 +1,5 @@
-import ../rules/helpers { c_major }
-
-expect outline(corners_of(c_major)) == "0,0 78,-135 156,0"
-expect center_of(c_major.flipped(:parallel)) == Point { x: 78, y: 45 }
+expect outline(corners_of(wall.c_major)) == "0,0 78,-135 156,0"
+expect center_of(wall.c_major.flipped(:parallel)) == Point { x: 78, y: 45 }
 
 test "every window in view is drawn, wherever the camera is" (x: i16, y: i16) {
   camera = Point { x: Int(x) / 16, y: Int(y) / 16 }

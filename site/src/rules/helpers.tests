@@ -1,8 +1,6 @@
 import ./chord { Flip }
 import ./walk { Walk }
-import ./wall { Apartment, Triangle }
-
-pub const c_major = Triangle { root: Apartment { column: 0, floor: 0 }, quality: :major }
+import ./wall { c_major }
 
 // The walk that flips such as "PLR" make from C major.
 pub fn walked(letters: Str) -> Walk {

@@ -19,6 +19,8 @@ fn Apartment.moved(self, columns: Int, floors: Int) -> Apartment {
 // The root is at the left end of the level edge. A major triangle points up, and a minor one down.
 pub data Triangle { root: Apartment, quality: Quality }
 
+pub const c_major = Triangle { root: Apartment { column: 0, floor: 0 }, quality: :major }
+
 // The windows of the root, the third and the fifth.
 pub fn Triangle.corners(self) -> [Apartment; 3] {
   third = if @quality == :major { @root.moved(0, 1) } else { @root.moved(1, -1) }

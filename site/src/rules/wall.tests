@@ -9,7 +9,6 @@ test "the six windows round C are G, E, A, F, A♭ and E♭" {
 }
 
 test "C major flips down to C minor, right to E minor and left to A minor" {
-  c_major = triangle_at(0, 0, :major)
   expect Flip.all.map(flip => c_major.flipped(flip))
     == [triangle_at(0, 0, :minor), triangle_at(0, 1, :minor), triangle_at(-1, 1, :minor)]
 }

@@ -4,6 +4,7 @@ import ../player
 
 pub view Tools() {
   <div class="tools">
+    <ReplayButton/>
     <button
       class="ghost small"
       disabled={not player.can_undo}
@@ -23,4 +24,18 @@ pub view Tools() {
       <Icon name={icons.lightbulb_off}/>"New walk"
     </button>
   </div>
+}
+
+view ReplayButton() {
+  <button
+    class="ghost small replay"
+    disabled={player.whole_walk is none}
+    on.click={if player.is_replaying { player.hush() } else { player.start_replay() }}
+  >
+    if player.is_replaying {
+      <Icon name={icons.square}/>"Stop"
+    } else {
+      <Icon name={icons.play}/>"Replay"
+    }
+  </button>
 }

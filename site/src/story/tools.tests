@@ -46,3 +46,38 @@ test "on a dark wall, the keys for a walk do nothing" {
   play(tab, "h backspace n escape m m")
   expect frames(tab) == "" and tab.is_disabled("Undo") and Speaker.start.calls.is_empty()
 }
+
+test "a replay sings the walk again from its start, and adds nothing to it" {
+  tab = open_and_play("p l r")
+  tab.click("Replay")
+  expect frames(tab) == "C" and singers(tab) == "C E G"
+  sung_before = Speaker.start.calls.size
+  wait(1.5s)
+  expect frames(tab) == "C P Cm"
+  wait(5s)
+  expect frames(tab) == "C P Cm L A♭ R Fm" and tab.is_enabled("Replay")
+  expect Speaker.start.calls[sung_before..].map(call => Int(call.args.sung)) == [3, 8, 5]
+  tab.click("Undo")
+  expect frames(tab) == "C P Cm L A♭"
+}
+
+test "a replay that's stopped or cleared loses none of the walk" {
+  tab = open_and_play("p l r")
+  tab.click("Replay")
+  wait(1.5s)
+  for label in each("Stop", "New walk,Undo").split(',') { tab.click(label) }
+  expect frames(tab) == "C P Cm L A♭ R Fm"
+  wait(1s)
+  expect frames(tab) == "C P Cm L A♭ R Fm"
+}
+
+test "a flip during a replay branches off, and Undo gets back to the old ending" {
+  tab = open_and_play("p l r")
+  tab.click("Replay")
+  wait(1.5s)
+  play(tab, "r")
+  wait(5s)
+  expect frames(tab) == "C P Cm R E♭"
+  play(tab, "backspace backspace")
+  expect frames(tab) == "C P Cm L A♭ R Fm"
+}
