@@ -1,5 +1,6 @@
 // Windows in Harmony: an apartment wall whose triangles of windows are chords.
 import widgets/shortcuts
+import widgets/toasts
 import widgets/tooltips
 import ./commands
 import ./panel/panel { Panel }
@@ -30,6 +31,7 @@ view Page() {
     </div>
     <Panel/>
     <Reel/>
+    <toasts.ToastList/>
     <tooltips.Tooltips/>
   </main>
 }

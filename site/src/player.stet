@@ -137,6 +137,13 @@ pub fn start_replay() {
   if @current is some(current) { replay(current) }
 }
 
+// A browser allows no sound before a click, so a walk from a link arrives in silence.
+pub fn open(take received: Walk) {
+  hush()
+  @history.record(@current)
+  show(received)
+}
+
 // Begins a new walk, whose home is the chord that's lit.
 pub fn move_in() {
   take_over()

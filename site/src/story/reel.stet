@@ -32,7 +32,7 @@ view Frames(walk: Walk) {
   first = max(0, walk.triangles.size - most_frames)
 
   <ol>
-    if first > 0 { <li class="earlier">"{first} earlier"</li> }
+    if first > 0 { <li class="earlier">"{first.with_commas()} earlier"</li> }
     for step in first..walk.triangles.size {
       sung = walk.chord_at(step)
       is_return = walk.last_heard(step) is not none

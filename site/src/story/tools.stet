@@ -1,6 +1,7 @@
 // The buttons that act on the walk as a whole.
 import icons { Icon }
 import ../player
+import ./sharing
 
 pub view Tools() {
   <div class="tools">
@@ -22,6 +23,14 @@ pub view Tools() {
       on.click={player.lights_out()}
     >
       <Icon name={icons.lightbulb_off}/>"New walk"
+    </button>
+    <button
+      class="ghost small"
+      disabled={player.current is none}
+      data-tip="Copy a link to this walk"
+      on.click={sharing.copy_link()}
+    >
+      <Icon name={icons.link}/>"Share"
     </button>
   </div>
 }

@@ -1,0 +1,36 @@
+import test_tabs { css, open_tab, wait }
+import ../helpers { SilentSpeaker, frames, open_and_play, play }
+import ../sound/speaker { Speaker }
+
+with test_tabs, Speaker = SilentSpeaker {}
+
+test "the link has the whole walk, even in the middle of a replay" {
+  tab = open_and_play("p l r")
+  tab.click("Replay")
+  tab.click("Share")
+  expect (tab.copied() else "").ends_with("/#C-PLR")
+  expect frames(tab) == "C" and tab.is_visible("Stop")
+}
+
+test "a link opens its walk in silence, and offers to play it" {
+  tab = open_tab("/#Gm-LP")
+  expect frames(tab) == "Gm L E♭ P E♭m" and Speaker.start.calls.is_empty()
+  expect tab.is_visible("This link holds a walk of 2 flips.")
+  tab.click("Play it")
+  wait(5s)
+  expect Speaker.start.calls.map(call => Int(call.args.sung)) == [7, 10, 2, 3, 6]
+  expect tab.is_visible("The villain sweeps in.")
+}
+
+test "a damaged link says so, and leaves the page ready to play" {
+  tab = open_tab("/#C-PLX")
+  expect tab.is_visible("That link doesn't hold a walk.") and tab.is_visible("Light C major")
+}
+
+test "a very long walk keeps its tally, and shows its last hundred frames" {
+  tab = open_tab("/#C-{"RL".repeat(1200)}")
+  play(tab, "p")
+  expect tab.texts(css(".tally")) == ["2,401 flips · 24 of 24 chords"]
+  expect tab.count(css(".still")) == 100 and tab.is_visible("2,302 earlier")
+  expect frames(tab).ends_with("R Em L C P Cm")
+}
