@@ -1,6 +1,6 @@
 @import "stet/look";
 
-@palette { color: #f5c168; gray: cool }
+@palette { color: #ffd58a; gray: cool }
 
 :root {
   --night: #0b0a1c;
@@ -9,6 +9,12 @@
   --gold: #ffd58a;
   --again: #ffa6c9;
   --homeward: #8fe8d6;
+  --background: var(--night);
+  --card: #1a1838;
+  --popover: #1a1838;
+  --muted: #262349;
+  --secondary: #262349;
+  --accent: #322e5c;
   --font-heading: "Iowan Old Style", "Palatino Linotype", Palatino, Georgia, "Liberation Serif", serif;
 }
 
@@ -58,6 +64,8 @@ main {
   border-radius: 0.8rem;
   background: #0b0a1ce6;
 }
+
+.toasts { --toasts-inset: 1rem auto auto 1rem }
 
 h1, h2, p { margin: 0 }
 

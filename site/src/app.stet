@@ -1,8 +1,10 @@
 // Windows in Harmony: an apartment wall whose triangles of windows are chords.
+import icons { Icon }
 import widgets/shortcuts
 import widgets/toasts
 import widgets/tooltips
 import ./commands
+import ./help { Help }
 import ./panel/panel { Panel }
 import ./picture/facade { Facade }
 import ./sound/choir
@@ -27,10 +29,22 @@ view Page() {
     <div class="stage" class.hushed={not choir.is_singing}>
       <Facade/>
       <Subtitles/>
-      <div class="stage-controls"><SoundControls/></div>
+      <div class="stage-controls">
+        <SoundControls/>
+        <button
+          class="icon"
+          aria-label="Help"
+          data-tip="How the wall works"
+          data-tip-keys="?"
+          on.click={help.open()}
+        >
+          <Icon name={icons.circle_question_mark}/>
+        </button>
+      </div>
     </div>
     <Panel/>
     <Reel/>
+    if help.is_open { <Help/> }
     <toasts.ToastList/>
     <tooltips.Tooltips/>
   </main>

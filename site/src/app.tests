@@ -62,3 +62,10 @@ test "the wall doesn't run out" {
   tab = open_and_play("right ".repeat(26))
   expect singers(tab) == "B D G"
 }
+
+test "the help lists the keys, which don't flip until it's closed" {
+  tab = open_and_play("?")
+  expect tab.has_text(css("dl.shortcuts"), "Walk me home")
+  play(tab, "p escape l")
+  expect tab.count(css("dialog")) == 0 and chord_name(tab) == "E minor"
+}

@@ -1,11 +1,12 @@
 // The keyboard.
 import widgets/shortcuts { Command }
+import ./help
 import ./player
 import ./rules/chord { Flip }
 import ./rules/wall { Edge }
 import ./sound/controls
 
-pub type Action = flip(Flip) | flip_over(Edge) | go_home | undo | new_walk | hush | mute
+pub type Action = flip(Flip) | flip_over(Edge) | go_home | undo | new_walk | hush | mute | help
 
 pub const all: List<Command<Action>> = [
   Command { id: :flip(:parallel), label: "Parallel flip", keys: "p" },
@@ -21,6 +22,7 @@ pub const all: List<Command<Action>> = [
   Command { id: :new_walk, label: "Turn the lights out for a new walk", keys: "n" },
   Command { id: :hush, label: "Stop and hush", keys: "escape" },
   Command { id: :mute, label: "Mute or unmute", keys: "m" },
+  Command { id: :help, label: "How the wall works", keys: "?" },
 ]
 
 pub fn run(chosen: Action) {
@@ -32,5 +34,6 @@ pub fn run(chosen: Action) {
     :new_walk => player.lights_out()
     :hush => player.hush()
     :mute => controls.toggle_mute()
+    :help => help.open()
   }
 }

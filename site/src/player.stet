@@ -29,7 +29,7 @@ pub live whole_walk = if @is_replaying { @replayed } else { @current }
 pub live can_undo = @history.can_undo()
 
 fn show(take next: Walk?) {
-  if next is some(shown) { camera.look_at(shown.here()) }
+  camera.look_at(next?.here() else c_major)
   @current = next
 }
 

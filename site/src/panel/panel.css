@@ -17,7 +17,17 @@
 h1 { font-size: 1.55rem; font-weight: 400 }
 h1 i { color: var(--gold) }
 
-.welcome { display: grid; gap: 1rem; color: var(--faint-ink); line-height: 1.6 }
+/* This is as tall as what replaces it, so that the scenes' buttons stay where they are. */
+.welcome {
+  display: grid;
+  flex: none;
+  align-content: space-evenly;
+  gap: 1rem;
+  min-height: 21.95rem;
+  color: var(--faint-ink);
+  font-size: 0.95rem;
+  line-height: 1.6;
+}
 .lead { color: var(--ink); font: italic 1.3rem / 1.35 var(--font-heading) }
 .welcome button { min-height: 3rem; font-size: 1rem; box-shadow: 0 0 2rem #ffd58a40 }
 
@@ -57,4 +67,4 @@ h1 i { color: var(--gold) }
 .flip strong { color: var(--chord); font: 1.5rem var(--font-heading) }
 .flip small { color: var(--faint-ink); font-size: 0.72rem }
 
-kbd { color: var(--ink); font-weight: 700 }
+kbd { border-color: #ffffff55; color: var(--ink); font-weight: 700 }

@@ -25,12 +25,13 @@ pub view Panel() {
 view Welcome() {
   <section class="welcome">
     <p class="lead">
-      "Everyone in this building knows one note. Any three neighbors know a chord."
+      "Everyone in this building knows one note. A triangle of neighbors knows a chord."
     </p>
     <p>
       "Light a triangle of windows, and flip it over an edge with "
       <kbd>"P"</kbd> ", " <kbd>"L"</kbd> " or " <kbd>"R"</kbd>
-      ". Two residents keep singing while the third hands off to a neighbor. That's how film scores slip from wonder into menace."
+      ". Two residents keep singing while the third hands off to a neighbor. "
+      "That's how film scores slip from wonder into menace."
     </p>
     <button class="primary" on.click={player.choose(wall.c_major)}>"Light C major"</button>
   </section>

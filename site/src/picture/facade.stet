@@ -6,7 +6,7 @@ import ../rules/wall { Apartment, Triangle }
 import ../sound/choir
 import ./camera
 import ./geometry { view_height, view_width }
-import ./lights { Handoff, KeyHints, LitTriangle }
+import ./lights { Handoff, Invitation, KeyHints, LitTriangle }
 import ./masonry
 import ./trail { Trail }
 import ./windows { ApartmentWindow, Halo }
@@ -23,6 +23,7 @@ fn light_in(apartment: Apartment) -> Light {
 pub view Facade() {
   <svg
     class="facade"
+    class.waiting={player.current is none and choir.knocked is none}
     viewBox="{-view_width / 2} {-view_height / 2} {view_width} {view_height}"
     preserveAspectRatio="xMidYMid slice"
     role="img"
@@ -42,13 +43,15 @@ pub view Facade() {
       if player.current is some(walk) {
         <LitTriangle key={walk.here()} walk={walk}/>
         <Trail walk={walk} planned={player.planned} in_view={@triangles}/>
+      } else {
+        <Invitation/>
       }
       for apartment in @apartments key apartment {
         <ApartmentWindow apartment={apartment} light={light_in(apartment)}/>
       }
       if player.current is some(walk) {
         <g key={walk.here()}>
-          <KeyHints lit={walk.here()}/>
+          <KeyHints lit={walk.here()} is_home={walk.here().chord() == walk.home()}/>
           if walk.last_move() is some(move) { <Handoff move={move}/> }
         </g>
       }

@@ -1,4 +1,4 @@
-.lit, .lit-name, .handoff { pointer-events: none }
+.lit, .invitation, .lit-name, .handoff { pointer-events: none }
 .lit { animation: appear 0.6s }
 .lit.flipped { animation: fold 0.45s cubic-bezier(0.3, 0.1, 0.2, 1) }
 
@@ -6,10 +6,11 @@
 .bulbs, .bulb-glow { fill: none; stroke-dasharray: 0 12; stroke-linecap: round }
 .bulbs { stroke: #fffdf2; stroke-width: 4.5 }
 .bulb-glow { stroke: var(--chord); stroke-width: 11; stroke-opacity: 0.4 }
+.invitation .bulb-glow { animation: appear 1.2s ease-in-out infinite alternate }
 
 text { font-weight: 700; text-anchor: middle }
 .lit-name, .key-hint { animation: appear 0.3s 0.2s backwards }
-.lit-name circle { fill: var(--chord) }
+.lit-name :is(circle, path) { fill: var(--chord) }
 .lit-name text { fill: var(--night); font-family: var(--font-heading); font-size: 17px }
 
 .key-hint { cursor: pointer }

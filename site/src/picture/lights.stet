@@ -4,6 +4,7 @@ import ../rules/chord { Flip }
 import ../rules/walk { Move, Walk }
 import ../rules/wall { Triangle }
 import ./geometry
+import ./trail
 
 // This is drawn where it lands. Its animation folds it over from the other side of the hinge.
 pub view LitTriangle(walk: Walk) {
@@ -24,10 +25,24 @@ pub view LitTriangle(walk: Walk) {
   </g>
 }
 
+// On a dark wall, one string of bulbs twinkles to show what a triangle is.
+pub view Invitation() {
+  points = geometry.outline(geometry.corners_of(wall.c_major))
+
+  <g class="invitation major">
+    <polygon class="bulb-glow" points={points}/>
+    <polygon class="bulbs" points={points}/>
+    <g class="lit-name" transform={geometry.center_of(wall.c_major).translation()}>
+      <circle r="27"/>
+      <text y="6">"Start"</text>
+    </g>
+  </g>
+}
+
 // The chord's name, and on each edge the key that flips the triangle over it.
-pub view KeyHints(lit: Triangle) {
+pub view KeyHints(lit: Triangle, is_home: Bool) {
   <g class="lit-name {lit.quality.name}" transform={geometry.center_of(lit).translation()}>
-    <circle r="22"/>
+    if is_home { <path d={trail.house} transform="scale(1.15)"/> } else { <circle r="22"/> }
     <text y="6">{lit.chord().symbol()}</text>
   </g>
   for flip in Flip.all {

@@ -4,6 +4,8 @@ import ../rules/walk { Walk }
 import ../rules/wall { Triangle }
 import ./geometry { center_of }
 
+pub const house = "M -18 15 V -7 H -23 L 0 -25 L 23 -7 H 18 V 15 Z"
+
 // `in_view` has the triangles that are worth drawing a station on.
 pub view Trail(walk: Walk, planned: [Flip], in_view: [Triangle]) {
   live visited = Set.of(walk.triangles)
@@ -48,7 +50,7 @@ view Station(triangle: Triangle, is_home: Bool, is_visited: Bool, is_repeated: B
     transform={center_of(triangle).translation()}
   >
     if is_home {
-      <path class="sign" d="M -18 15 V -7 H -23 L 0 -25 L 23 -7 H 18 V 15 Z"/>
+      <path class="sign" d={house}/>
     } else {
       <circle class="sign" r="19"/>
     }

@@ -22,6 +22,14 @@ text { fill: #bdb6d8; font-size: 15px; font-weight: 700; text-anchor: middle }
 .singing .curtains { fill: oklch(0.66 0.16 var(--hue)) }
 .singing text { fill: var(--night) }
 
+/* Until a chord is lit, lamps come and go. The hue sets the timing, so namesakes keep in step. */
+:global(.waiting) .glass { animation: lamp 24s calc(var(--hue) * -1s / 3) infinite }
+
+@keyframes lamp {
+  0%, 36% { fill: #161b38 }
+  5%, 31% { fill: oklch(0.66 0.11 var(--hue)) }
+}
+
 .halo { opacity: 0 }
 .halo.glowing { opacity: 0.4 }
 .halo.singing { opacity: 1 }

@@ -1,0 +1,43 @@
+import widgets/dialog
+import widgets/shortcuts
+import ./commands
+
+pub var is_open = false
+
+pub fn open() { @is_open = true }
+
+pub view Help() {
+  <dialog.Dialog class="help" aria-label="How the wall works" on.close={@is_open = false}>
+    <header>
+      <h2>"How the wall works"</h2>
+      <button class="small" on.click={@is_open = false}>"Close"</button>
+    </header>
+    <div class="explanation">
+      <p>
+        "Each window is a note. A step to the right rises by a " <b>"fifth"</b>
+        ", a step up and to the right by a " <b>"major third"</b>
+        ", and a step down and to the right by a " <b>"minor third"</b>
+        ". So a triangle that points up is a major chord, and one that points down is minor. "
+        "Musicians call this map the Tonnetz."
+      </p>
+      <p>
+        "A flip keeps two windows lit. " <b>"P"</b> " and " <b>"L"</b>
+        " move the third note by one semitone, and " <b>"R"</b>
+        " moves it by two. For the sound of the movies, try two flips in a row, such as L and "
+        "then P."
+      </p>
+      <p>
+        "The wall never ends, but it has only twenty-four chords. A "
+        <b class="walked">"gold line"</b> " traces your walk, a "
+        <b class="repeated">"pink ring"</b> " marks a chord that has come back, and a "
+        <b class="homeward">"green dashed line"</b>
+        " is a shortest way home. Every little house is your home chord."
+      </p>
+      <p>
+        "Click any triangle to walk there. Knock on a window to hear its note, and to see the "
+        "others that share its name."
+      </p>
+    </div>
+    <shortcuts.Sheet commands={commands.all}/>
+  </dialog.Dialog>
+}
