@@ -76,6 +76,14 @@ h2 {
   text-transform: uppercase;
 }
 
+/* On a phone the wall stays in view while the controls scroll under it. */
+@media (width < 50rem) and (orientation: portrait) {
+  main { display: block; height: auto }
+  .stage { position: sticky; top: 0; z-index: 2; height: 56svh; background: var(--night) }
+  .stage-controls { inset: 0.3rem 0.3rem auto auto; padding: 0.2rem }
+  html { scroll-padding-top: 58svh }
+}
+
 @media (prefers-reduced-motion: reduce) {
   * { animation: none !important; transition: none !important }
 }

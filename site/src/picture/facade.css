@@ -9,7 +9,21 @@
   touch-action: manipulation;
 }
 
-.world { transition: translate 0.9s cubic-bezier(0.2, 0.6, 0.2, 1); animation: fade-in 0.5s }
+.world {
+  translate: var(--loose-shot);
+  transition: translate 0.9s cubic-bezier(0.2, 0.6, 0.2, 1);
+  animation: fade-in 0.5s;
+}
+
+/* With little room, the light stays in the middle of the space above the subtitles. */
+@media (width < 50rem), (height < 36rem), (aspect-ratio > 2.05) {
+  .world { translate: var(--close-up) }
+  .facade { top: -2.5rem; height: calc(100% + 2.5rem) }
+}
+
+@media (width < 36rem), (height < 30rem) and (width < 60rem) {
+  .facade { scale: 1.35 }
+}
 
 @keyframes fade-in {
   from { opacity: 0 }

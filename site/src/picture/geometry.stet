@@ -43,7 +43,7 @@ pub table hinge_angle(flip: Flip) -> Int {
   :relative     => -60
 }
 
-// How far the light may stray from the middle of the view. A phone shows little more than this.
+// How far the light may stray from the middle of the view.
 const slack = Point { x: 78, y: 90 }
 
 // Moves the camera just far enough to keep up with the light.

@@ -43,3 +43,11 @@ small { width: 1.4rem; font-weight: 700; text-align: center }
 .return-mark { display: flex; font-size: 0.7rem }
 .again .still { box-shadow: 0 0 0 2px var(--again) }
 li:last-child .still { background: var(--chord); color: var(--night) }
+
+@media (width < 40rem) {
+  header { justify-content: space-between; padding-top: 0.6rem }
+}
+
+@media (height < 30rem) {
+  .film { height: 2.8rem; background: none }
+}

@@ -30,3 +30,9 @@
 @keyframes rise {
   from { opacity: 0; translate: 0 0.6rem }
 }
+
+@media (width < 50rem), (height < 36rem) {
+  .subtitles { gap: 0.3rem; padding: 1.2rem 0.6rem 0.4rem; background: linear-gradient(transparent, #0b0a1cf0 1.6rem) }
+  .subtitle { font-size: 0.95rem; line-height: 1.15 }
+  .notice { padding: 0.2rem 0.7rem; font-size: 0.75rem; line-height: 1.2 }
+}

@@ -1,2 +1,8 @@
 .tools { display: flex; gap: 0.2rem; margin-left: auto }
 .replay { min-width: 5.6rem }
+
+@media (width < 40rem) {
+  .tools { flex: 100%; justify-content: space-between; gap: 0 }
+  button { padding-inline: 0.3rem }
+  .replay { min-width: 4.6rem }
+}

@@ -1,0 +1,55 @@
+// These tests use the real synthesizer and real layout.
+import test_tabs { css, open_blank_tab, open_tab, wait }
+import ./helpers { chord_name, open_and_play, play, tile }
+
+with test_tabs
+
+test "after a long walk, the singers and the newest frame are in view on any screen" {
+  set_time_limit(120s)
+  (width, height) = each((1280, 800), (390, 700))
+  tab = open_blank_tab()
+  tab.resize(width, height)
+  tab.set_reduced_motion(true)
+  tab.visit("/#C-{"PR".repeat(20)}")
+  play(tab, "p r p")
+  stage = tab.bounding_box(css(".stage"))
+  subtitle = tab.bounding_box(css(".subtitle"))
+  for singer in tab.bounding_boxes(css(".window.singing")) {
+    expect 0.0 < singer.x and singer.x + singer.width < stage.width
+    expect 0.0 < singer.y and singer.y + singer.height < subtitle.y
+  }
+
+  newest = tab.bounding_box(css(".film li:last-child"))
+  expect 0.0 < newest.x and newest.x + newest.width < F64(width)
+  expect not tab.overflows_horizontally(css("html"))
+}
+
+test "a finger lights a triangle through its invitation, and flips it onto a neighbor" {
+  set_time_limit(120s)
+  tab = open_tab("/")
+  tab.tap(tile("0,0,major"))
+  tab.tap(tile("0,1,minor"))
+  expect chord_name(tab) == "E minor"
+}
+
+test "the keys still work when the button that had the focus has been disabled" {
+  set_time_limit(120s)
+  tab = open_and_play("p")
+  tab.click("Walk me home")
+  wait(2s)
+  play(tab, "r")
+  expect chord_name(tab) == "A minor"
+}
+
+test "a shared walk survives a reload in the middle of a chord" {
+  set_time_limit(120s)
+  tab = open_and_play("p")
+  tab.click("Share")
+  tab.reload()
+  expect chord_name(tab) == "C minor"
+}
+
+test "clicking and typing at random breaks nothing" {
+  set_time_limit(120s)
+  open_and_play("p l").run_random_steps(40)
+}
