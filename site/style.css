@@ -9,13 +9,17 @@
   --gold: #ffd58a;
   --again: #ffa6c9;
   --homeward: #8fe8d6;
+  --font-heading: "Iowan Old Style", "Palatino Linotype", Palatino, Georgia, "Liberation Serif", serif;
+}
+
+/* It's always night here, so the look's dark grays are tinted to match the sky. */
+main.dark {
   --background: var(--night);
   --card: #1a1838;
   --popover: #1a1838;
   --muted: #262349;
   --secondary: #262349;
   --accent: #322e5c;
-  --font-heading: "Iowan Old Style", "Palatino Linotype", Palatino, Georgia, "Liberation Serif", serif;
 }
 
 body { background: var(--night); color: var(--ink) }

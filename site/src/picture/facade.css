@@ -9,15 +9,20 @@
   touch-action: manipulation;
 }
 
+/* If these were inherited, each move of the camera would restyle every window. */
+@property --loose-shot { syntax: "*"; inherits: false }
+@property --close-up { syntax: "*"; inherits: false }
+
+/* In SVG, Chromium can animate `transform` without repainting, but not `translate`. */
 .world {
-  translate: var(--loose-shot);
-  transition: translate 0.9s cubic-bezier(0.2, 0.6, 0.2, 1);
+  transform: translate(var(--loose-shot));
+  transition: transform 0.9s cubic-bezier(0.2, 0.6, 0.2, 1);
   animation: fade-in 0.5s;
 }
 
 /* With little room, the light stays in the middle of the space above the subtitles. */
 @media (width < 50rem), (height < 36rem), (aspect-ratio > 2.05) {
-  .world { translate: var(--close-up) }
+  .world { transform: translate(var(--close-up)) }
   .facade { top: -2.5rem; height: calc(100% + 2.5rem) }
 }
 
@@ -30,17 +35,7 @@
 }
 
 .tile { cursor: pointer }
-
-/* The edges are strings of unlit bulbs. */
-.tile polygon {
-  fill: transparent;
-  stroke: #cfc4ff1f;
-  stroke-width: 2.5;
-  stroke-dasharray: 0 12;
-  stroke-linecap: round;
-  transition: fill 0.2s;
-}
-
+.tile polygon { fill: transparent; transition: fill 0.2s }
 .tile text { fill: #9187b3; font: italic 15px var(--font-heading); text-anchor: middle }
 
 @media (hover: hover) {

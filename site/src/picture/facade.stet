@@ -33,8 +33,8 @@ pub view Facade() {
     <g
       class="world"
       key={camera.cuts}
-      style.--loose-shot="{-camera.position.x}px {-camera.position.y}px"
-      style.--close-up="{-camera.subject.x}px {-camera.subject.y}px"
+      style.--loose-shot="{-camera.position.x}px, {-camera.position.y}px"
+      style.--close-up="{-camera.subject.x}px, {-camera.subject.y}px"
     >
       <masonry.Bricks camera={camera.position}/>
       for apartment in @apartments key apartment {

@@ -4,3 +4,4 @@
 .brick-2 { fill: #201a33 }
 .ledge { fill: #2e2744 }
 .ledge-shadow { fill: #0b0a1c66 }
+.unlit { stroke: #cfc4ff40; stroke-width: 2.5; stroke-dasharray: 0 12; stroke-linecap: round }

@@ -21,6 +21,14 @@ pub view Patterns() {
     <rect class="ledge" y="64" width="77" height="6"/>
     <rect class="ledge-shadow" y="70" width="78" height="4"/>
   </pattern>
+
+  // Unlit bulbs are strung along the triangles' edges.
+  <pattern id="bulbs" width="156" height={2 * floor_height} patternUnits="userSpaceOnUse">
+    <path
+      class="unlit"
+      d="M 0 0 H 156 M 0 135 H 156 M 0 270 H 156 M 0 0 L 156 270 M 156 0 L 0 270"
+    />
+  </pattern>
 }
 
 pub view Bricks(camera: Point) {
@@ -28,4 +36,5 @@ pub view Bricks(camera: Point) {
 
   <rect x={x} y={y} width={2 * view_width} height={2 * view_height} fill="url(#bricks)"/>
   <rect x={x} y={y} width={2 * view_width} height={2 * view_height} fill="url(#ledges)"/>
+  <rect x={x} y={y} width={2 * view_width} height={2 * view_height} fill="url(#bulbs)"/>
 }

@@ -23,11 +23,12 @@ text { fill: #bdb6d8; font-size: 15px; font-weight: 700; text-anchor: middle }
 .singing text { fill: var(--night) }
 
 /* Until a chord is lit, lamps come and go. The hue sets the timing, so namesakes keep in step. */
-:global(.waiting) .glass { animation: lamp 24s calc(var(--hue) * -1s / 3) infinite }
+.passing-lamp { fill: oklch(0.7 0.11 var(--hue)); opacity: 0 }
+:global(.waiting) :is(.passing-lamp, .lamplight) { animation: lamp 24s calc(var(--hue) * -1s / 3) infinite }
 
 @keyframes lamp {
-  0%, 36% { fill: #161b38 }
-  5%, 31% { fill: oklch(0.66 0.11 var(--hue)) }
+  0%, 36%, 100% { opacity: 0 }
+  5%, 31% { opacity: 0.7 }
 }
 
 .halo { opacity: 0 }
@@ -43,8 +44,8 @@ text { fill: #bdb6d8; font-size: 15px; font-weight: 700; text-anchor: middle }
 :global(.hushed) .mouth { scale: 1.2 0.2 }
 
 @keyframes sway {
-  from { rotate: -5deg }
-  to { rotate: 5deg }
+  from { transform: rotate(-5deg) }
+  to { transform: rotate(5deg) }
 }
 
 @keyframes step-up {

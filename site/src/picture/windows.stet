@@ -47,6 +47,7 @@ pub view ApartmentWindow(apartment: Apartment, light: Light) {
   >
     <path class="lintel" d="M -33 -25 Q -33 -43 0 -43 Q 33 -43 33 -25"/>
     <path class="glass" d={glass}/>
+    <path class="passing-lamp" d={glass}/>
     <path class="lamplight" d={glass} fill="url(#lamplight)"/>
     <path class="curtains" d={pick(Curtains.all, apartment).shape}/>
     if light == :singing {
