@@ -88,6 +88,10 @@ h2 {
   html { scroll-padding-top: 58svh }
 }
 
+@media (height < 30rem) {
+  .stage-controls { inset: 0 0 auto auto; scale: 0.8; transform-origin: top right }
+}
+
 @media (prefers-reduced-motion: reduce) {
   * { animation: none !important; transition: none !important }
 }

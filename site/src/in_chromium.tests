@@ -24,6 +24,15 @@ test "after a long walk, the singers and the newest frame are in view on any scr
   expect not tab.overflows_horizontally(css("html"))
 }
 
+test "the longest way home fits a narrow phone, and the whole panel fits a small laptop" {
+  set_time_limit(120s)
+  tab = open_tab("/#Abm-RLRLP")
+  tab.resize(360, 700)
+  expect tab.count(css(".way li")) == 5 and not tab.overflows_horizontally(css(".way"))
+  tab.resize(1366, 650)
+  expect not tab.bounding_box("End credits").overlaps(tab.bounding_box(css(".reel")))
+}
+
 test "a finger lights a triangle through its invitation, and flips it onto a neighbor" {
   set_time_limit(120s)
   tab = open_tab("/")

@@ -9,7 +9,7 @@ button {
   padding: 0.4rem 0.7rem;
   border: 1px solid #ffffff26;
   border-radius: 0.7rem;
-  background: #14123399;
+  background: #191640;
   color: var(--gold);
 }
 button:hover { border-color: var(--gold) }

@@ -7,14 +7,14 @@
   padding: 0.7rem 0.8rem 0.8rem;
   border: 1px solid #8fe8d640;
   border-radius: 0.7rem;
-  background: #8fe8d60f;
+  background: #1b2348;
 }
 
 header { display: flex; align-items: center; justify-content: space-between; height: 1.3rem }
 .distance { color: var(--homeward); font-size: 0.9rem; font-weight: 600 }
 .promise { color: var(--faint-ink); font-size: 0.85rem; line-height: 1.3 }
 
-.way { display: flex; gap: 0.3rem; margin: 0; padding: 0; list-style: none }
+.way { display: flex; gap: 0.25rem; margin: 0; padding: 0; list-style: none }
 li { display: flex; align-items: center; gap: 0.2rem; margin: 0 }
 li small { color: var(--homeward); font-weight: 700 }
 li span {

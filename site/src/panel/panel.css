@@ -12,6 +12,7 @@
     url(/stars.svg) top / 100% no-repeat,
     url(/skyline.svg) bottom / 23rem repeat-x,
     linear-gradient(#0b0d2a, #171845 60%, #3a2558);
+  background-attachment: local;
 }
 
 h1 { font-size: 1.55rem; font-weight: 400 }
@@ -69,7 +70,7 @@ h1 i { color: var(--gold) }
 
 kbd { border-color: #ffffff55; color: var(--ink); font-weight: 700 }
 
-@media (width < 50rem) and (orientation: portrait), (height < 40rem) {
+@media (width < 50rem) and (orientation: portrait), (height < 44rem) {
   .panel { gap: 0.6rem; padding: 0.6rem 1rem 1rem; background-position-y: -5rem, bottom, top }
   h1, .lead { font-size: 1.1rem }
   .chord-name { height: 2.4rem; font-size: 2rem; line-height: 2.4rem }
