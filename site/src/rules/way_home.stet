@@ -59,6 +59,7 @@ pub proof fn no_way_home_is_shorter(from: Chord, home: Chord, other_way: [Flip])
   claim distance(from, home) <= other_way.size
 
   if other_way.size > 0 {
+    // The first flip gets at most one nearer, and the same argument covers the rest.
     a_flip_gains_at_most_one(from, home, other_way[0])
     no_way_home_is_shorter(from.flipped(other_way[0]), home, other_way[1..])
   }
