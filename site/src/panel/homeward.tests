@@ -9,6 +9,8 @@ test "the way home is listed, drawn and walked, and is shorter than turning back
   expect tab.texts(css(".distance")) == ["3 flips to C major"]
   expect tab.texts(css(".way li")) == ["R A", "P Am", "R C"]
   expect tab.attribute(css(".way-home"), "points") == "234,315 312,360 312,450 390,495"
+  expect tab.texts(css(".waypoint")) == ["F♯m", "A", "Am", "C"]
+  expect tab.texts(css(".home-mark")) == tab.texts(css(".tile", text: "C"))
   expect tab.count(css(".home-mark[transform='translate(390 495)']")) == 1
 
   tab.click("Walk me home")

@@ -1,5 +1,5 @@
 import test_tabs { css, open_tab }
-import ../helpers { SilentSpeaker, singers, tile, window_at }
+import ../helpers { SilentSpeaker, open_and_play, singers, tile, window_at }
 import ../sound/speaker { Speaker }
 
 with test_tabs, Speaker = SilentSpeaker {}
@@ -24,4 +24,27 @@ test "a triangle lights its three windows, and just those with the same names gl
   }
 
   expect tab.texts(css(".window.glowing")).all(name => name is "A" | "C" | "E")
+}
+
+test "the triangle folds over the edge that stays lit, and a note floats to the new singer" {
+  (key, hinge, from, to) = each(
+    ("p", "0deg", "78px -135px", "78px 135px"),
+    ("l", "60deg", "0px 0px", "234px -135px"),
+    ("r", "-60deg", "156px 0px", "-78px -135px"),
+  )
+  tab = open_and_play(key)
+  expect (tab.attribute(css(".lit"), "style") else "").contains("--hinge: {hinge}")
+  flight = tab.attribute(css(".handoff"), "style") else ""
+  expect flight.contains("--from: {from}") and flight.contains("translate: {to}")
+}
+
+test "each singer throws their own color on the wall, and rests when hushed" {
+  tab = open_and_play("")
+  for sung in [0, 4, 7] {
+    expect tab.count(css(".halo.singing[fill='url(#halo-{sung})']")) == 1
+  }
+
+  expect tab.count(css(".hushed .singer")) == 0
+  tab.press("escape")
+  expect tab.count(css(".hushed .singer")) == 3
 }

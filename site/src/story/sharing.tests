@@ -20,6 +20,8 @@ test "a link opens its walk in silence, and offers to play it" {
   wait(5s)
   expect Speaker.start.calls.map(call => Int(call.args.sung)) == [7, 10, 2, 3, 6]
   expect tab.is_visible("The villain sweeps in.")
+  tab.click("Undo")
+  expect frames(tab) == ""
 }
 
 test "a damaged link says so, and leaves the page ready to play" {
