@@ -27,6 +27,7 @@ test "a triangle lights its three windows, and just those with the same names gl
 }
 
 test "the triangle folds over the edge that stays lit, and a note floats to the new singer" {
+  set_time_limit(120s)  // Reading a style needs Chromium.
   (key, hinge, from, to) = each(
     ("p", "0deg", "78px -135px", "78px 135px"),
     ("l", "60deg", "0px 0px", "234px -135px"),
