@@ -3,12 +3,7 @@
 // pitches in the recording. The page is given an offline audio context, so the result doesn't
 // depend on how fast this machine is.
 import assert from "node:assert/strict";
-import { spawn } from "node:child_process";
-import { once } from "node:events";
-import { mkdtemp, readFile, rm } from "node:fs/promises";
-import { createServer } from "node:http";
-import { tmpdir } from "node:os";
-import { extname, join } from "node:path";
+import { withChromium } from "./chromium.mjs";
 
 // Each step is a key or a button's label, and the notes that should be heard after it.
 const steps = [
@@ -30,63 +25,12 @@ async function record(inputs) {
   Object.defineProperty(context, "state", { value: "running" });
   window.AudioContext = function () { return context; };
 
-  const pause = () => new Promise((resolve) => setTimeout(resolve, 50));
-  async function give(input) {
-    const button = [...document.querySelectorAll("button")].find((it) => it.textContent === input);
-    if (button) button.click();
-    else document.querySelector("main").dispatchEvent(new KeyboardEvent("keydown", { key: input }));
-    await pause();
-  }
-
-  while (!document.querySelector("button")) await pause();
   await give(inputs[0]);
   for (let i = 1; i < inputs.length; i++) {
     context.suspend(i * stepSeconds).then(() => give(inputs[i])).then(() => context.resume());
   }
   const samples = (await context.startRendering()).getChannelData(0);
-  const body = JSON.stringify({ rate, stepSeconds, samples: [...samples] });
-  await fetch("/recording", { method: "POST", body });
-}
-
-// Serves the site with the recorder added, and emits "recording" when the page sends that back.
-function serve() {
-  const types = { ".html": "text/html", ".js": "text/javascript", ".svg": "image/svg+xml" };
-  const recorder = `(${record})(${JSON.stringify(steps.map(([input]) => input))})`;
-  const server = createServer(async (request, response) => {
-    if (request.method === "POST") {
-      server.emit("recording", JSON.parse(Buffer.concat(await request.toArray())));
-      return response.end();
-    }
-    const path = request.url === "/" ? "/index.html" : request.url;
-    response.setHeader("content-type", types[extname(path)] ?? "text/plain");
-    if (path === "/recorder.js") return response.end(recorder);
-    const file = await readFile(join(process.env.SITE, path)).catch(() => null);
-    if (!file) return response.writeHead(404).end();
-    response.end(path === "/index.html" ? `${file}<script src="/recorder.js"></script>` : file);
-  });
-  return server.listen(0, "127.0.0.1");
-}
-
-async function recordInChromium() {
-  const server = serve();
-  await once(server, "listening");
-  const profile = await mkdtemp(join(tmpdir(), "listen-"));
-  const flags = ["--headless", "--remote-debugging-port=0", `--user-data-dir=${profile}`];
-  // Chromium's own sandbox doesn't run as root.
-  if (process.getuid() === 0) flags.push("--no-sandbox");
-  const program = process.env.CHROME_PATH ?? process.env.CHROME ?? "chromium";
-  const address = `http://127.0.0.1:${server.address().port}/`;
-  const chromium = spawn(program, [...flags, address], { stdio: "ignore" });
-  const exited = once(chromium, "exit");
-  try {
-    const [recording] = await once(server, "recording", { signal: AbortSignal.timeout(120_000) });
-    return recording;
-  } finally {
-    chromium.kill();
-    await exited;
-    server.close();
-    await rm(profile, { recursive: true, force: true, maxRetries: 10 });
-  }
+  return { rate, stepSeconds, samples: [...samples] };
 }
 
 // The amplitude of a MIDI key's frequency in these samples, through a Hann window.
@@ -110,7 +54,10 @@ function notesIn(second, rate) {
   return names.filter((_, note) => isHeard(note < 9 ? 60 + note : 48 + note)).join(" ");
 }
 
-const { rate, stepSeconds, samples } = await recordInChromium();
+const { rate, stepSeconds, samples } = await withChromium(async (openTab) => {
+  const tab = await openTab();
+  return tab.run(record, steps.map(([input]) => input));
+});
 steps.forEach(([input, expected], i) => {
   const end = (i + 1) * stepSeconds * rate;
   assert.equal(notesIn(samples.slice(end - rate, end), rate), expected, `after ${input}`);
