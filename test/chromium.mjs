@@ -56,7 +56,7 @@ function connect(chromium) {
   };
 }
 
-async function openTab(sendToBrowser, address) {
+async function withTab(sendToBrowser, address, use) {
   const { targetId } = await sendToBrowser("Target.createTarget", { url: "about:blank" });
   const { sessionId } = await sendToBrowser("Target.attachToTarget", { targetId, flatten: true });
   const send = (method, params) => sendToBrowser(method, params, sessionId);
@@ -74,6 +74,8 @@ async function openTab(sendToBrowser, address) {
   await send("Emulation.setDeviceMetricsOverride", screen);
   await send("Page.navigate", { url: address });
   await run(async () => {
+    // A script may stop the page's timers, so this keeps the real one.
+    const { setTimeout } = window;
     const pause = () => new Promise((resolve) => setTimeout(resolve, 20));
     while (!document.querySelector("button")) await pause();
 
@@ -82,15 +84,18 @@ async function openTab(sendToBrowser, address) {
       const target = [...document.querySelectorAll("button, .window")].find(
         (it) => (it.dataset.at ?? it.textContent) === input,
       );
+      const main = document.querySelector("main");
       if (target) target.dispatchEvent(new PointerEvent("click", { bubbles: true }));
-      else document.querySelector("main").dispatchEvent(new KeyboardEvent("keydown", { key: input }));
+      else main.dispatchEvent(new KeyboardEvent("keydown", { key: input }));
       await pause();
     };
   });
-  return { send, run, close: () => sendToBrowser("Target.closeTarget", { targetId }) };
+  const result = await use({ send, run });
+  await sendToBrowser("Target.closeTarget", { targetId });
+  return result;
 }
 
-// Lends `use` a function that opens the page in a new tab.
+// Calls `use(inNewTab)`, where `inNewTab(useTab)` opens the page afresh for `useTab(tab)`.
 export async function withChromium(use) {
   const server = serveSite();
   await once(server, "listening");
@@ -99,7 +104,8 @@ export async function withChromium(use) {
   const exited = once(chromium, "exit");
   try {
     const send = connect(chromium);
-    return await use(() => openTab(send, `http://127.0.0.1:${server.address().port}/`));
+    const address = `http://127.0.0.1:${server.address().port}/`;
+    return await use((useTab) => withTab(send, address, useTab));
   } finally {
     chromium.kill();
     await exited;

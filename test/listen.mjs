@@ -54,10 +54,9 @@ function notesIn(second, rate) {
   return names.filter((_, note) => isHeard(note < 9 ? 60 + note : 48 + note)).join(" ");
 }
 
-const { rate, stepSeconds, samples } = await withChromium(async (openTab) => {
-  const tab = await openTab();
-  return tab.run(record, steps.map(([input]) => input));
-});
+const { rate, stepSeconds, samples } = await withChromium((inNewTab) =>
+  inNewTab((tab) => tab.run(record, steps.map(([input]) => input))),
+);
 steps.forEach(([input, expected], i) => {
   const end = (i + 1) * stepSeconds * rate;
   assert.equal(notesIn(samples.slice(end - rate, end), rate), expected, `after ${input}`);
