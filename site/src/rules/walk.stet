@@ -7,6 +7,10 @@ pub type Walk { pub readonly triangles: List<Triangle>, pub readonly flips: List
   claim @triangles.size == @flips.size + 1
   // The light never jumps: each triangle is a flip of the one before.
   claim every i in 0..@flips.size { @triangles[i + 1] == @triangles[i].flipped(@flips[i]) }
+  claim every i in 0..@flips.size { wall.lines_apart(@triangles[i], @triangles[i + 1]) == 1 }
+  claim every i in 0..@flips.size {
+    @triangles[i + 1].chord() == @triangles[i].chord().flipped(@flips[i])
+  }
 
 pub fn Walk.new(start: Triangle) -> Walk {
   claim result.triangles == [start]
@@ -16,9 +20,11 @@ pub fn Walk.new(start: Triangle) -> Walk {
 
 pub fn Walk.along(start: Triangle, flips: [Flip]) -> Walk {
   claim result.flips == flips and result.start() == start
+  claim result.here().chord() == way_home.destination(start.chord(), flips)
 
   var walk = Walk(start)
   for flip in flips { walk.flip(flip) }
+  proof the_rest_leads_here(walk, 0)
   walk
 }
 
@@ -34,6 +40,23 @@ pub fn Walk.start(self) -> Triangle { @triangles[0] }
 pub fn Walk.here(self) -> Triangle { @triangles[@flips.size] }
 
 pub fn Walk.chord_at(self, step: Int) -> Chord { @triangles[step].chord() }
+
+proof fn the_rest_leads_here(walk: Walk, step: Int) {
+  require 0 <= step <= walk.flips.size
+  claim way_home.destination(walk.triangles[step].chord(), walk.flips[step..])
+    == walk.here().chord()
+  decreases walk.flips.size - step
+
+  if step < walk.flips.size { the_rest_leads_here(walk, step + 1) }
+}
+
+// `path_to` takes a flip for each line between two triangles, and no walk does it in fewer.
+pub proof fn no_path_is_shorter(rival: Walk, steps: Int) {
+  require 0 <= steps <= rival.flips.size
+  claim wall.lines_apart(rival.triangles[0], rival.triangles[steps]) <= steps
+
+  if steps > 0 { no_path_is_shorter(rival, steps - 1) }
+}
 
 // A flip, and the triangle that it was made from.
 pub data Move { from: Triangle, flip: Flip }
@@ -56,7 +79,23 @@ pub fn Walk.way_home(self) -> List<Flip> {
 }
 
 // The way home as a walk of its own, which starts where this one ends.
-pub fn Walk.walk_home(self) -> Walk { Walk.along(@here(), @way_home()) }
+pub fn Walk.walk_home(self) -> Walk {
+  claim result.triangles.first() == @triangles.last()
+  claim result.triangles.last()?.chord() == @triangles[0].chord()
+  claim result.flips == @way_home()
+  claim result.flips.size == way_home.distance(@here().chord(), @home())
+
+  Walk.along(@here(), @way_home())
+}
+
+// Nobody who sets out from the same chord can get home sooner than by the walk that's offered.
+pub proof fn no_walk_home_is_shorter(walk: Walk, rival: Walk) {
+  require rival.start().chord() == walk.here().chord() and rival.here().chord() == walk.home()
+  claim if walk.walk_home() returns offered { offered.flips.size <= rival.flips.size }
+
+  the_rest_leads_here(rival, 0)
+  way_home.no_way_home_is_shorter(walk.here().chord(), walk.home(), rival.flips)
+}
 
 // The latest earlier step that had the same chord as this one, if any did.
 pub fn Walk.last_heard(self, step: Int) -> Int? {

@@ -35,6 +35,7 @@ pub proof fn a_triangles_windows_sing_its_chord(triangle: Triangle) {
 
 pub fn Triangle.flipped(self, flip: Flip) -> Triangle {
   claim result.chord() == @chord().flipped(flip)
+  claim lines_apart(self, result) == 1
 
   root = match (@quality, flip) {
     (_, :parallel) => @root
@@ -61,7 +62,14 @@ pub fn Triangle.leaving_corner(self, flip: Flip) -> Apartment {
 }
 
 // The edges of the triangles make three sets of parallel lines, and a flip crosses just one line.
+pub spec fn lines_apart(a: Triangle, b: Triangle) -> Int {
+  (columns, floors) = (b.root.column - a.root.column, b.root.floor - a.root.floor)
+  levels = floors - Int(b.quality == :minor) + Int(a.quality == :minor)
+  max(columns, -columns) + max(columns + floors, -columns - floors) + max(levels, -levels)
+}
+
 pub fn Triangle.lines_between(self, other: Triangle) -> Int {
+  claim result == lines_apart(self, other)
   claim result >= 0 and (result == 0) == (self == other)
 
   (columns, floors) = (other.root.column - @root.column, other.root.floor - @root.floor)
@@ -86,9 +94,30 @@ pub fn Triangle.flip_toward(self, target: Triangle) -> Flip? {
   :relative
 }
 
+// The triangle that these flips end on.
+pub spec fn destination(from: Triangle, flips: [Flip]) -> Triangle {
+  first = flips.first() else return from
+  destination(from.flipped(first), flips[1..])
+}
+
+proof fn one_more_flip(from: Triangle, flips: [Flip], last: Flip) {
+  claim destination(from, flips + [last]) == destination(from, flips).flipped(last)
+
+  if flips.size > 0 { one_more_flip(from.flipped(flips[0]), flips[1..], last) }
+}
+
 pub fn Triangle.path_to(self, target: Triangle) -> List<Flip> {
+  claim destination(self, result) == target
+  claim result.size == lines_apart(self, target)
+  claim terminates
+
   var here = self, path = List<Flip>()
   while here.flip_toward(target) is some(flip) {
+    invariant destination(self, path) == here
+    invariant path.size + lines_apart(here, target) == lines_apart(self, target)
+    decreases lines_apart(here, target)
+
+    proof one_more_flip(self, path, flip)
     path.push(flip)
     here = here.flipped(flip)
   }
