@@ -20,7 +20,12 @@ pub fn Chord.third(self) -> Note { note.wrap(@root + @quality.third) }
 
 pub fn Chord.fifth(self) -> Note { note.wrap(@root + 7) }
 
-pub fn Chord.notes(self) -> [Note; 3] { [@root, @third(), @fifth()] }
+pub fn Chord.notes(self) -> [Note; 3] {
+  claim result[0] == @root and result[2] == (@root + 7) % 12
+  claim result[1] == (@root + if @quality == :major { 4 } else { 3 }) % 12
+
+  [@root, @third(), @fifth()]
+}
 
 pub fn Chord.has(self, sung: Note) -> Bool {
   claim result == @notes().has(sung)

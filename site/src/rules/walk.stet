@@ -37,7 +37,11 @@ pub fn Walk.flip(edit self, flip: Flip) {
 
 pub fn Walk.start(self) -> Triangle { @triangles[0] }
 
-pub fn Walk.here(self) -> Triangle { @triangles[@flips.size] }
+pub fn Walk.here(self) -> Triangle {
+  claim result == @triangles.last()
+
+  @triangles[@flips.size]
+}
 
 pub fn Walk.chord_at(self, step: Int) -> Chord { @triangles[step].chord() }
 
@@ -64,6 +68,9 @@ pub data Move { from: Triangle, flip: Flip }
 pub fn Move.to(self) -> Triangle { @from.flipped(@flip) }
 
 pub fn Walk.last_move(self) -> Move? {
+  claim result?.flip == @flips.last()
+  claim if result is some(move) { move.to() == @here() }
+
   flip = try @flips.last()
   Move { from: @triangles[@flips.size - 1], flip }
 }
@@ -116,9 +123,25 @@ pub fn Walk.last_heard(self, step: Int) -> Int? {
 
 // How many times the walk has had each chord, leaving out those that it hasn't had.
 pub fn Walk.visits(self) -> Map<Chord, Int> {
+  claim every sung: Chord {
+    (result.get(sung) else 0) == @triangles.count(it => it.chord() == sung)
+  }
+
+  claim every sung: Chord { result.has(sung) == @triangles.any(it => it.chord() == sung) }
+
   var counts = Map<Chord, Int>()
   for triangle in @triangles { counts.get_or_insert(triangle.chord(), 0) += 1 }
   counts
 }
 
-pub fn Walk.chords_heard(self) -> Int { @visits().size }
+pub fn Walk.chords_heard(self) -> Int {
+  claim result == @visits().size
+
+  // The tally never reads "0 of 24 chords" or "25 of 24 chords".
+  claim 1 <= result <= 24
+
+  counts = @visits()
+  prove counts.has(@home())
+  proof pigeonhole_in_range(counts.keys(), sung => 12 * Int(sung.quality) + sung.root, 0, 24)
+  counts.size
+}
