@@ -1,0 +1,182 @@
+// Sessions in which every rule is checked after every step. The checks read only the screen
+// and the speaker, and share no code with the rules.
+import random
+import test_tabs { BrowserTab, css, wait }
+import ./helpers { open_and_play, tile, window_at }
+import ./rules/note { Note }
+import ./sound/speaker { Ensemble, Speaker }
+
+with test_tabs, Speaker = StrictSpeaker {}
+
+// The real synthesizer would lose track of a voice that was started twice, and it would never end.
+type StrictSpeaker { held: Set<Int> = Set() }
+
+StrictSpeaker is Speaker {
+  fn start(edit self, sung: Note, _slide: Int, _ensemble: Ensemble) {
+    if @held.has(sung) { panic("a voice was started twice") }
+    @held.add(sung)
+  }
+
+  fn stop(edit self, sung: Note) {
+    if not @held.has(sung) { panic("a silent voice was stopped") }
+    @held.swap_remove(sung)
+  }
+
+  fn chime(self, _rung: Note) {}
+}
+
+fn voices_held() -> List<Int> {
+  all_notes().filter(sung => {
+    Speaker.start.calls.count(call => call.args.sung == sung)
+      > Speaker.stop.calls.count(call => call.args.sung == sung)
+  })
+}
+
+fn all_notes() -> List<Int> { List.filled_by(12, sung => sung) }
+
+// The note that a name such as "E♭m" or "C♯/D♭" begins with.
+fn note_named(name: Str) -> Int {
+  natural = "C D EF G A B".find(name[0]) else panic("that isn't a note")
+  sign = name[1..]
+  natural + Int(sign.starts_with("♯")) - Int(sign.starts_with("♭"))
+}
+
+// Here a chord is just its three notes, from the lowest.
+fn triad(root: Int, third: Int) -> List<Int> { [0, third, 7].map(up => (root + up) % 12).sorted() }
+
+fn triads_in(tab: BrowserTab, selector: Str) -> List<List<Int>> {
+  tab.texts(css(selector)).map(name => triad(note_named(name), 4 - Int(name.ends_with("m"))))
+}
+
+fn is_one_flip(from: [Int], to: [Int]) -> Bool {
+  [gone] = from.filter(sung => not to.has(sung)) else return false
+  [come] = to.filter(sung => not from.has(sung)) else return false
+  (come - gone).floor_mod(12) is 1 | 2 | 10 | 11
+}
+
+fn fewest_flips(from: List<Int>, to: List<Int>) -> Int {
+  triads = all_notes().flat_map(root => [triad(root, 3), triad(root, 4)])
+  var reached: List<List<Int>> = [from], flips = 0
+  while not reached.has(to) {
+    reached = triads.filter(next => reached.any(known => is_one_flip(known, next)))
+    flips += 1
+  }
+
+  flips
+}
+
+fn is_muted(tab: BrowserTab) -> Bool { tab.attribute("Mute", "aria-pressed") == "true" }
+
+fn expect_every_rule(tab: BrowserTab) {
+  singers = tab.texts(css(".window.singing")).map(name => note_named(name)).sorted()
+  is_quiet = is_muted(tab) or tab.count(css(".hushed")) == 1
+  expect voices_held() == if is_quiet { [] } else { singers }
+
+  shining = tab.texts(css(".window.singing, .window.glowing"))
+  expect not tab.texts(css(".window.dark")).any(name => shining.has(name))
+
+  walked = triads_in(tab, ".still")
+  expect singers == (walked.last() else [])
+  home = walked.first() else return
+  way = triads_in(tab, ".way span")
+  journey = walked + way
+  for i in 1..journey.size { expect is_one_flip(journey[i - 1], journey[i]) }
+  expect journey.last() == home and way.size == fewest_flips(singers, home)
+  expect triads_in(tab, ".waypoint") == [singers] + way
+
+  heard = Set.of(walked).size
+  flips = (walked.size - 1).with_noun("flip", "flips")
+  expect tab.texts(css(".tally")) == ["{flips} · {heard} of 24 chords"]
+  expect tab.count(css(".film .again")) == walked.size - heard
+}
+
+type Step =
+  | flip(Flip)
+  | choose(columns: Int, floors: Int, quality: Text)
+  | press(Text)
+  | click(Text)
+  | knock
+  | leave_tab
+  | follow_link
+  | pause(Duration)
+
+// These set the page playing by itself.
+const starts: List<Step> = [
+  :press("h"), :choose(2, -1, "minor"), :click("The chase"), :click("Replay"),
+]
+
+// These leave whatever is playing to carry on.
+const asides: List<Step> = [:press("m"), :click("Organ"), :knock, :pause(700ms)]
+
+const interruptions: List<Step> = [
+  :flip(:parallel),
+  :flip(:leading_tone),
+  :flip(:relative),
+  :press("backspace"),
+  :press("n"),
+  :press("escape"),
+  :click("Make this home"),
+  :leave_tab,
+  :follow_link,
+]
+
+const all_steps = starts + asides + interruptions
+
+// The address of a window that's this far from the middle of the view.
+fn address_near_middle(tab: BrowserTab, columns: Int, floors: Int) -> Text {
+  middle = tab.attribute(css(".window:nth-child(50 of .window)"), "data-at") else ""
+  [column, floor] = middle.split(',').list().filter_map(it => it.to_int()) else panic("no address")
+  "{column + columns},{floor + floors}"
+}
+
+fn take_step(tab: BrowserTab, chosen: Step) {
+  match chosen {
+    :flip(which) => tab.press(which.letter.lower_ascii())
+    :choose(columns, floors, quality) => {
+      tab.click(tile("{address_near_middle(tab, columns, floors)},{quality}"))
+    }
+    :press(key) => tab.press(key)
+    :click(label) => if tab.count(css("button:enabled", showing: label)) == 1 { tab.click(label) }
+    :knock => tab.click(window_at(address_near_middle(tab, 1, 1)))
+    :leave_tab => {
+      tab.hide()
+      tab.show()
+    }
+    :follow_link => tab.visit("/#Abm-RLRLP")
+    :pause(time) => wait(time)
+  }
+
+  if chosen is :flip(_) | :choose(..) { expect is_muted(tab) or voices_held().size == 3 }
+  expect_every_rule(tab)
+}
+
+fn walk_home_as_offered(tab: BrowserTab, meanwhile: [Step]) {
+  promised = triads_in(tab, ".still") + triads_in(tab, ".way span")
+  take_step(tab, :press("h"))
+  for aside in meanwhile { take_step(tab, aside) }
+  take_step(tab, :pause(6s))
+  expect triads_in(tab, ".still") == promised
+}
+
+test "the rules hold whatever is playing, and whatever someone does in the middle of it" {
+  set_time_limit(120s)
+  (start, next) = (starts[each(0..starts.size)], all_steps[each(0..all_steps.size)])
+  tab = open_and_play("p r p r")
+  take_step(tab, start)
+  wait(1.25s)
+  take_step(tab, next)
+  take_step(tab, :pause(1s))
+  walk_home_as_offered(tab, [])
+  wait(20s)
+  expect voices_held().is_empty()
+}
+
+test "the rules hold all through a long session of random steps" {
+  set_time_limit(5m)
+  var dice = random.new(each(0..4))
+  tab = open_and_play("")
+  for _ in 0..6 {
+    for _ in 0..10 { take_step(tab, all_steps[dice.below(all_steps.size)]) }
+    walk_home_as_offered(tab, [asides[dice.below(asides.size)]])
+  }
+}
