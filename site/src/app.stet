@@ -16,6 +16,9 @@ import ./story/subtitles { Subtitles }
 
 with Speaker = Synth {}
 
+// No voice starts or stops behind the choir's back.
+claim never uses Speaker except [choir.change_voices, Speaker.chime]
+
 var listener = shortcuts.Listener()
 
 // A held key counts once, or it would rattle between two chords.

@@ -6,7 +6,18 @@ import ./note { Note }
 // A voice that's in neither list carries on without a break.
 pub data Changes { stopping: List<Note>, starting: List<Note> }
 
+spec fn is_in(sung: Note, chord: Chord?) -> Bool { chord is some(triad) and triad.has(sung) }
+
+// The list has, once each, just the notes that are in one chord and not in the other.
+spec fn is_difference(listed: [Note], these: Chord?, others: Chord?) -> Bool {
+  every sung: Note {
+    listed.count(it => it == sung) == Int(is_in(sung, these) and not is_in(sung, others))
+  }
+}
+
 fn only_in(these: Chord?, others: Chord?) -> List<Note> {
+  claim is_difference(result, these, others)
+
   sung = these else return []
   other = others else return sung.notes()
   var found = List<Note>()
@@ -18,12 +29,16 @@ fn only_in(these: Chord?, others: Chord?) -> List<Note> {
 
 // None is silence.
 pub fn changes(before: Chord?, after: Chord?) -> Changes {
+  claim is_difference(result.stopping, before, after)
+  claim is_difference(result.starting, after, before)
+
   Changes { stopping: only_in(before, after), starting: only_in(after, before) }
 }
 
 pub proof fn a_flip_changes_one_voice(before: Chord, flip: Flip) {
   claim changes(before, before.flipped(flip)).stopping == [before.handoff(flip).from]
   claim changes(before, before.flipped(flip)).starting == [before.handoff(flip).to]
+  claim changes(before, before.flipped(flip)).slide() == before.handoff(flip).semitones()
 }
 
 // In a handoff, the new voice picks up the old one's pitch and slides by this many semitones.

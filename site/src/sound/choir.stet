@@ -17,10 +17,20 @@ var sounding: Chord? = none
 
 pub live is_singing = @sounding is not none
 
-fn sound(next: Chord?) {
-  changes = voices.changes(@sounding, next)
+// None is silence. A voice that's in both chords is left alone, so it carries on without a break.
+pub fn change_voices(from: Chord?, to: Chord?, ensemble: Ensemble) {
+  spec due = voices.changes(from, to)
+  claim Speaker.stop.calls.map(call => call.args.sung) == due.stopping
+  claim Speaker.start.calls.map(call => call.args.sung) == due.starting
+  claim before Speaker.start(_, slide, _) { slide == due.slide() }
+
+  changes = voices.changes(from, to)
   for sung in changes.stopping { Speaker.stop(sung) }
-  for sung in changes.starting { Speaker.start(sung, changes.slide(), @ensemble) }
+  for sung in changes.starting { Speaker.start(sung, changes.slide(), ensemble) }
+}
+
+fn sound(next: Chord?) {
+  change_voices(@sounding, next, @ensemble)
   @sounding = next
 }
 
