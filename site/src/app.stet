@@ -7,6 +7,8 @@ import ./commands
 import ./help { Help }
 import ./panel/panel { Panel }
 import ./picture/facade { Facade }
+import ./player
+import ./rules/performance { Performance }
 import ./sound/choir
 import ./sound/controls { SoundControls }
 import ./sound/speaker { Speaker }
@@ -16,8 +18,10 @@ import ./story/subtitles { Subtitles }
 
 with Speaker = Synth {}
 
-// No voice starts or stops behind the choir's back.
+// No cue is given without telling the choir, and no voice starts or stops without a cue.
 claim never uses Speaker except [choir.change_voices, Speaker.chime]
+claim never uses choir.change_voices except [player.perform]
+claim never uses Performance.apply except [player.perform]
 
 var listener = shortcuts.Listener()
 
@@ -29,7 +33,7 @@ fn press(event: KeyEvent) {
 
 view Page() {
   <main class="dark" on.keydown={press(event)}>
-    <div class="stage" class.hushed={not choir.is_singing}>
+    <div class="stage" class.hushed={not player.is_singing}>
       <Facade/>
       <Subtitles/>
       <div class="stage-controls">

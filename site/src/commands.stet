@@ -4,7 +4,6 @@ import ./help
 import ./player
 import ./rules/chord { Flip }
 import ./rules/wall { Edge }
-import ./sound/controls
 
 pub type Action = flip(Flip) | flip_over(Edge) | go_home | undo | new_walk | hush | mute | help
 
@@ -33,7 +32,7 @@ pub fn run(chosen: Action) {
     :undo => player.take_back()
     :new_walk => player.lights_out()
     :hush => player.hush()
-    :mute => controls.toggle_mute()
+    :mute => player.toggle_mute()
     :help => help.open()
   }
 }

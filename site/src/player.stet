@@ -1,103 +1,77 @@
-// The walk that's under way, and all that someone can do to it.
-import extra/undo
+// The performance that's under way. This gives it its cues, keeps its time, and has the camera and
+// the choir follow it.
 import ./picture/camera
 import ./rules/chord { Flip }
+import ./rules/note { Note }
+import ./rules/performance { Cue, Performance }
 import ./rules/scenes { Scene }
 import ./rules/walk { Walk }
 import ./rules/wall { Triangle, c_major }
 import ./sound/choir
+import ./sound/speaker { Ensemble, Speaker }
 
 const brisk_pace = 650ms
 const walking_pace = 1s
 const scene_pace = 1.2s
 
-// This is none while the wall is dark.
-pub var current: Walk? = none
+// A chord that's left alone ends after this long, so that the page doesn't drone on.
+const longest_breath = 20s
 
-// The flips that the page has still to play by itself, and the scene that they're from.
-pub var planned: List<Flip> = []
-pub var scene: Scene? = none
+var show = Performance()
 
-// During a replay this has the whole walk, and `current` has the part that has been heard again.
-var replayed: Walk? = none
+pub var ensemble = Ensemble.choir
 
-var history = undo.History<Walk?>.new()
+// The note of the window that has just been knocked on.
+pub var knocked: Note? = none
 
-pub live lit = @current?.here()
-pub live is_replaying = @replayed is not none
-pub live whole_walk = if @is_replaying { @replayed } else { @current }
-pub live can_undo = @history.can_undo()
+pub live current = @show.current
+pub live planned = @show.planned
+pub live scene: Scene? = if @show.plan is :scene(playing) { playing } else { none }
+pub live lit = @show.lit()
+pub live is_replaying = @show.plan is :replay(_)
+pub live whole_walk = @show.whole_walk()
+pub live can_undo = @show.can_undo()
+pub live is_muted = @show.is_muted
+pub live is_singing = @show.sounding() is not none
 
-fn show(take next: Walk?) {
-  camera.look_at(next?.here() else c_major)
-  @current = next
-}
-
-// Shows a walk and sings its chord, as a step that can be undone.
-fn change_to(take next: Walk?) {
-  if next != @current { @history.record(@current) }
-  show(next)
-  sing()
-}
-
-fn step(which: Flip) {
-  var next = copy @current else return
-  next.flip(which)
-  change_to(next)
-}
-
-action play(flips: List<Flip>, pace: Duration) {
-  restart if running
-
-  @planned = flips
-  if @current is none {
-    change_to(Walk(c_major))
-    await sleep(pace)
+fn perform(cue: Cue) {
+  // The choir is told of each change just once, so its voices are those that the rules work out.
+  claim Performance.apply.calls.size == 1 and choir.change_voices.calls.size == 1
+  claim before choir.change_voices(from, to, _) {
+    last Performance.apply returned change and from == change.from and to == change.to
   }
 
-  if flips.is_empty() { sing() }
+  change = @show.apply(cue)
+  camera.look_at(@lit else c_major)
+  choir.change_voices(change.from, change.to, @ensemble)
+}
+
+// Gives a cue that starts a new breath.
+action sing(cue: Cue) {
+  restart if running
+
+  perform(cue)
+  await sleep(longest_breath)
+  perform(:rest)
+}
+
+// Gives a cue that makes a plan, and beats time until that's over or has been called off.
+action conduct(cue: Cue, pace: Duration) {
+  restart if running
+
+  sing(cue)
+  await sleep(pace)
   while not @planned.is_empty() {
-    step(@planned.remove(0))
+    sing(:beat)
     await sleep(pace)
   }
 
-  @scene = none
+  perform(:stop)
 }
-
-action replay(whole: Walk) {
-  restart if running
-
-  @replayed = whole
-  for heard in 0..=whole.flips.size {
-    if heard > 0 { await sleep(walking_pace) }
-    show(Walk.along(whole.start(), whole.flips[..heard]))
-    @planned = whole.flips[heard..]
-    sing()
-  }
-
-  @replayed = none
-}
-
-// Stops whatever the page is playing by itself. A replay skips to its end, so nothing is lost.
-fn stop() {
-  play.stop()
-  replay.stop()
-  @planned = []
-  @scene = none
-  if @replayed.take() is some(whole) { show(whole) }
-}
-
-// The same, but the light stays where it is. Undo can bring back the rest of a replay.
-fn take_over() {
-  if @replayed.take() is some(whole) { @history.record(whole) }
-  stop()
-}
-
-pub fn sing() { choir.sing(@lit?.chord()) }
 
 pub fn hush() {
-  stop()
-  choir.hush()
+  perform(:rest)
+  perform(:stop)
 }
 
 task hush_when_hidden {
@@ -107,58 +81,39 @@ task hush_when_hidden {
   }
 }
 
-// The first choice lights a triangle. After that, the light walks to each one that's chosen.
-pub fn choose(triangle: Triangle) {
-  take_over()
-  here = @lit else return change_to(Walk(triangle))
-  play(here.path_to(triangle), brisk_pace)
-}
+pub fn choose(triangle: Triangle) { conduct(:choose(triangle), brisk_pace) }
 
-// On a dark wall there's nothing to flip, so the first key lights a triangle.
-pub fn flip(which: Flip) {
-  take_over()
-  if @current is none { change_to(Walk(c_major)) } else { step(which) }
-}
+pub fn flip(which: Flip) { sing(:flip(which)) }
 
-pub fn go_home() {
-  take_over()
-  if @current is some(current) { play(current.way_home(), walking_pace) }
-}
+pub fn go_home() { conduct(:go_home, walking_pace) }
 
 pub fn toggle_scene(chosen: Scene) {
-  if @scene == chosen { return stop() }
-  take_over()
-  @scene = chosen
-  play(chosen.flips(), scene_pace)
+  if @scene == chosen { perform(:stop) } else { conduct(:play(chosen), scene_pace) }
 }
 
-pub fn start_replay() {
-  stop()
-  if @current is some(current) { replay(current) }
+pub fn start_replay() { conduct(:replay, walking_pace) }
+
+pub fn open(take received: Walk) { perform(:open(received)) }
+
+pub fn move_in() { sing(:move_in) }
+
+pub fn lights_out() { sing(:lights_out) }
+
+pub fn take_back() { sing(:undo) }
+
+pub fn toggle_mute() { sing(:toggle_mute) }
+
+pub fn change_ensemble(chosen: Ensemble) {
+  perform(:rest)
+  @ensemble = chosen
+  sing(:sing)
 }
 
-// A browser allows no sound before a click, so a walk from a link arrives in silence.
-pub fn open(take received: Walk) {
-  hush()
-  @history.record(@current)
-  show(received)
-}
+pub action knock(rung: Note) {
+  restart if running
 
-// Begins a new walk, whose home is the chord that's lit.
-pub fn move_in() {
-  take_over()
-  if @lit is some(lit) { change_to(Walk(lit)) }
-}
-
-pub fn lights_out() {
-  stop()
-  change_to(none)
-}
-
-pub fn take_back() {
-  stop()
-  var earlier = copy @current
-  @history.undo(edit earlier)
-  show(earlier)
-  sing()
+  if not @is_muted { Speaker.chime(rung) }
+  @knocked = rung
+  await sleep(1.5s)
+  @knocked = none
 }

@@ -65,11 +65,11 @@ fn fewest_flips(from: List<Int>, to: List<Int>) -> Int {
   flips
 }
 
-fn is_muted(tab: BrowserTab) -> Bool { tab.attribute("Mute", "aria-pressed") == "true" }
+fn shows_muted(tab: BrowserTab) -> Bool { tab.attribute("Mute", "aria-pressed") == "true" }
 
 fn expect_every_rule(tab: BrowserTab) {
   singers = tab.texts(css(".window.singing")).map(name => note_named(name)).sorted()
-  is_quiet = is_muted(tab) or tab.count(css(".hushed")) == 1
+  is_quiet = shows_muted(tab) or tab.count(css(".hushed")) == 1
   expect voices_held() == if is_quiet { [] } else { singers }
 
   shining = tab.texts(css(".window.singing, .window.glowing"))
@@ -146,7 +146,7 @@ fn take_step(tab: BrowserTab, chosen: Step) {
     :pause(time) => wait(time)
   }
 
-  if chosen is :flip(_) | :choose(..) { expect is_muted(tab) or voices_held().size == 3 }
+  if chosen is :flip(_) | :choose(..) { expect shows_muted(tab) or voices_held().size == 3 }
   expect_every_rule(tab)
 }
 

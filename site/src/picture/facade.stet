@@ -3,7 +3,6 @@ import ../player
 import ../rules/chord { Quality }
 import ../rules/lighting { Light }
 import ../rules/wall { Apartment, Triangle }
-import ../sound/choir
 import ./camera
 import ./geometry { view_height, view_width }
 import ./lights { Handoff, Invitation, KeyHints, LitTriangle }
@@ -17,13 +16,13 @@ live triangles =
   @apartments.flat_map(root => Quality.all.map(quality => Triangle { root, quality }))
 
 fn light_in(apartment: Apartment) -> Light {
-  lighting.light_in(apartment, player.lit, choir.knocked)
+  lighting.light_in(apartment, player.lit, player.knocked)
 }
 
 pub view Facade() {
   <svg
     class="facade"
-    class.waiting={player.current is none and choir.knocked is none}
+    class.waiting={player.current is none and player.knocked is none}
     viewBox="{-view_width / 2} {-view_height / 2} {view_width} {view_height}"
     preserveAspectRatio="xMidYMid slice"
     role="img"

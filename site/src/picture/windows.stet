@@ -1,8 +1,8 @@
 // One window of the wall, with whoever and whatever is in it. Each is drawn round the origin.
+import ../player
 import ../rules/lighting { Light }
 import ../rules/note
 import ../rules/wall { Apartment }
-import ../sound/choir
 import ./geometry
 
 const glass = "M -28 30 V -24 Q -28 -38 0 -38 Q 28 -38 28 -24 V 30 Z"
@@ -43,7 +43,7 @@ pub view ApartmentWindow(apartment: Apartment, light: Light) {
     role="presentation"
     data-at="{apartment.column},{apartment.floor}"
     transform="{geometry.place_of(apartment).translation()} scale(0.86)"
-    on.click={choir.knock(apartment.note())}
+    on.click={player.knock(apartment.note())}
   >
     <path class="lintel" d="M -33 -25 Q -33 -43 0 -43 Q 33 -43 33 -25"/>
     <path class="glass" d={glass}/>

@@ -1,0 +1,256 @@
+// The walk that's under way, what the page is playing by itself, and whether anyone is singing.
+// They're one value, which changes only by a cue, so its claims hold whatever order cues come in.
+import extra/undo
+import ./chord { Chord, Flip }
+import ./scenes { Scene }
+import ./walk { Walk }
+import ./wall { Triangle, c_major }
+import ./way_home
+
+// A replay holds the whole walk, while `current` has the part that has been heard again.
+pub type Plan = idle | walking_to(Triangle) | walking_home | scene(Scene) | replay(Walk)
+
+pub type Performance {
+  // This is none while the wall is dark.
+  pub readonly current: Walk? = none,
+  pub readonly plan: Plan = :idle,
+  // The flips of the plan that are still to be played.
+  pub readonly planned: List<Flip> = [],
+  pub readonly is_muted: Bool = false,
+  is_resting: Bool = true,
+  history: undo.History<Walk?> = undo.History<Walk?>.new(),
+}
+  claim if @plan is :idle { @planned.is_empty() } else { @current is not none }
+  claim if @plan is :walking_to(target) and @current is some(walk) {
+    wall.destination(walk.here(), @planned) == target
+  }
+  claim if @plan is :walking_home and @current is some(walk) {
+    way_home.destination(walk.here().chord(), @planned) == walk.home()
+  }
+  claim if @plan is :replay(whole) and @current is some(walk) {
+    walk.start() == whole.start() and walk.flips + @planned == whole.flips
+  }
+
+pub fn Performance.new() -> Performance {
+  claim result.sounding() is none
+
+  Performance {}
+}
+
+pub fn Performance.lit(self) -> Triangle? { @current?.here() }
+
+// None is silence.
+pub fn Performance.sounding(self) -> Chord? {
+  claim result is none or result == @current?.here().chord()
+  claim if @is_muted { result is none }
+
+  if @is_resting or @is_muted { none } else { @lit()?.chord() }
+}
+
+// A `beat` plays the plan's next flip, and `stop` calls the plan off. The voices end at a `rest`,
+// and `sing` brings them back.
+pub type Cue =
+  | flip(Flip)
+  | choose(Triangle)
+  | go_home
+  | play(Scene)
+  | replay
+  | open(Walk)
+  | move_in
+  | lights_out
+  | undo
+  | beat
+  | stop
+  | rest
+  | sing
+  | toggle_mute
+
+// What was sounding before a cue, and what is after it.
+pub data SoundChange { from: Chord?, to: Chord? }
+
+pub fn Performance.apply(edit self, cue: Cue) -> SoundChange {
+  claim result.from == old @sounding() and result.to == @sounding()
+
+  // Silence would keep the rule about voices too, so every cue but these has to be heard.
+  claim if cue is not :beat | :stop | :rest | :open(_) {
+    @is_muted or @sounding() == @current?.here().chord()
+  }
+
+  claim if cue is :rest | :open(_) | :lights_out { @sounding() is none }
+  claim (@is_muted != old @is_muted) == (cue is :toggle_mute)
+
+  claim if cue is :flip(flip) and old @current is some(walk) {
+    @plan is :idle and will_be(@current, @planned, walk, [flip])
+  }
+
+  // The way that's taken is the one that was offered. Each beat plays one flip of a plan, and the
+  // cues that are only about sound leave it alone.
+  claim if cue is :go_home and old @current is some(walk) {
+    @plan is :walking_home and will_be(@current, @planned, walk, walk.way_home())
+  }
+
+  claim if cue is :choose(target) and old @current is some(walk) {
+    @plan == :walking_to(target) and will_be(@current, @planned, walk, walk.here().path_to(target))
+  }
+
+  claim if cue is :beat and old @current is some(walk) and old @planned.size > 0 {
+    will_be(@current, @planned, walk, old @planned)
+      and @planned.size == old @planned.size - 1
+      and (@plan == old @plan or (old @plan is :replay(_) and @planned.is_empty()))
+      and (@is_muted or @sounding() is not none)
+  }
+
+  claim if cue is :rest | :sing | :toggle_mute {
+    @current == old @current and @plan == old @plan and @planned == old @planned
+  }
+
+  // A replay that's stopped loses none of the walk.
+  claim if cue is :stop { @plan is :idle and @current == old @whole_walk() }
+  claim if cue is :replay and old @whole_walk() is some(whole) {
+    will_be(@current, @planned, whole, [])
+  }
+
+  from = @sounding()
+  match cue {
+    :flip(flip) => @flip(flip)
+    :choose(triangle) => @choose(triangle)
+    :go_home => @go_home()
+    :play(scene) => @play(scene)
+    :replay => @replay()
+    :open(received) => @open(received)
+    :move_in => @move_in()
+    :lights_out => @lights_out()
+    :undo => @undo()
+    :beat => @beat()
+    :stop => @stop()
+    :rest => @is_resting = true
+    :sing => @is_resting = false
+    :toggle_mute => {
+      @is_muted = not @is_muted
+      @is_resting = false
+    }
+  }
+
+  SoundChange { from, to: @sounding() }
+}
+
+// Once its planned flips are played, the current walk will be `earlier` with `more` after it.
+spec fn will_be(current: Walk?, planned: [Flip], earlier: Walk, more: [Flip]) -> Bool {
+  current is some(walk)
+    and walk.start() == earlier.start()
+    and walk.flips + planned == earlier.flips + more
+}
+
+pub proof fn a_walk_home_ends_at_home(performance: Performance) {
+  require performance.plan is :walking_home and performance.planned.is_empty()
+  claim performance.current is some(walk)
+    and walk.triangles.last()?.chord() == walk.triangles[0].chord()
+}
+
+pub fn Performance.whole_walk(self) -> Walk? {
+  if @plan is :replay(whole) { whole } else { @current }
+}
+
+pub fn Performance.can_undo(self) -> Bool { @history.can_undo() }
+
+// Shows a walk and sings its chord, as a step that can be undone.
+fn Performance.change_to(edit self, take next: Walk?) {
+  proved require @plan is :idle
+
+  if next != @current { @history.record(@current) }
+  @current = next
+  @is_resting = false
+}
+
+fn Performance.beat(edit self) {
+  if @planned.is_empty() { return }
+  if @plan is not :replay(_) { @history.record(@current) }
+  if edit @current is some(walk) { walk.flip(@planned.remove(0)) }
+  if @plan is :replay(_) and @planned.is_empty() { @plan = :idle }
+  @is_resting = false
+}
+
+// Stops whatever the page is playing by itself. A replay skips to its end, so nothing is lost.
+fn Performance.stop(edit self) {
+  if @plan is :replay(whole) { @current = whole }
+  @plan = :idle
+  @planned = []
+}
+
+// The same, but the light stays where it is, and sings. Undo can bring back the rest of a replay.
+fn Performance.take_over(edit self) {
+  if @plan is :replay(whole) { @history.record(whole) }
+  @plan = :idle
+  @planned = []
+  @is_resting = false
+}
+
+// On a dark wall there's nothing to flip, so the first key lights a triangle.
+fn Performance.flip(edit self, which: Flip) {
+  @take_over()
+  var next = copy @current else return @change_to(Walk(c_major))
+  next.flip(which)
+  @change_to(next)
+}
+
+// The first choice lights a triangle. After that, the light walks to each one that's chosen.
+fn Performance.choose(edit self, triangle: Triangle) {
+  @take_over()
+  here = @lit() else return @change_to(Walk(triangle))
+  @planned = here.path_to(triangle)
+  @plan = :walking_to(triangle)
+  @beat()
+}
+
+fn Performance.go_home(edit self) {
+  @take_over()
+  walk = @current else return
+  @planned = walk.way_home()
+  @plan = :walking_home
+  @beat()
+}
+
+// On a dark wall, C major has the first beat to itself.
+fn Performance.play(edit self, scene: Scene) {
+  @take_over()
+  was_dark = @current is none
+  if was_dark { @change_to(Walk(c_major)) }
+  @planned = scene.flips()
+  @plan = :scene(scene)
+  if not was_dark { @beat() }
+}
+
+fn Performance.replay(edit self) {
+  @stop()
+  @is_resting = false
+  whole = @current else return
+  if whole.flips.is_empty() { return }
+  @current = Walk(whole.start())
+  @planned = whole.flips
+  @plan = :replay(whole)
+}
+
+// A browser allows no sound before a click, so a walk from a link arrives in silence.
+fn Performance.open(edit self, take received: Walk) {
+  @stop()
+  @history.record(@current)
+  @current = received
+  @is_resting = true
+}
+
+// Begins a new walk, whose home is the chord that's lit.
+fn Performance.move_in(edit self) {
+  @take_over()
+  if @lit() is some(lit) { @change_to(Walk(lit)) }
+}
+
+fn Performance.lights_out(edit self) {
+  @stop()
+  @change_to(none)
+}
+
+fn Performance.undo(edit self) {
+  @stop()
+  @history.undo(edit @current)
+  @is_resting = false
+}
