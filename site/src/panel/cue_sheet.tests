@@ -32,3 +32,11 @@ test "a second click stops a scene, and another scene takes over from it" {
   wait(1m)
   expect frames(tab) == "C P Cm R E♭" and tab.count(css(".cue-sheet [aria-pressed=true]")) == 0
 }
+
+test "a scene keeps its pace, and is still sung after more than one breath" {
+  tab = open_and_play("")
+  tab.click("End credits")
+  wait(20.2s)
+  expect tab.texts(css(".tally")) == ["17 flips · 18 of 24 chords"]
+  expect Speaker.start.calls.size == 3 + 17 and Speaker.stop.calls.size == 17
+}

@@ -49,3 +49,11 @@ test "each singer throws their own color on the wall, and rests when hushed" {
   tab.press("escape")
   expect tab.count(css(".hushed .singer")) == 3
 }
+
+test "the lit triangle is named, to a screen reader too, and has a house wherever it's home" {
+  tab = open_and_play("p l p l p")
+  expect tab.texts(css(".lit-name")) == ["Em"] and tab.count(css(".lit-name path")) == 0
+  expect tab.texts(css(".subtitles .sr-only")) == ["E minor."]
+  tab.press("l")
+  expect tab.texts(css(".lit-name")) == ["C"] and tab.count(css(".lit-name path")) == 1
+}

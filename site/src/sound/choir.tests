@@ -57,3 +57,14 @@ test "a knock rings a window's note, and for a moment all its namesakes glow" {
   wait(2s)
   expect tab.count(css(".window.glowing")) == 0 and chord_name(tab) == ""
 }
+
+test "a knock glows beside a chord without disturbing it, and a second knock has its full time" {
+  tab = open_and_play("")
+  tab.click(window_at("2,0"))
+  wait(1s)
+  tab.click(window_at("-1,0"))
+  wait(1s)
+  glowing = tab.texts(css(".window.glowing"))
+  expect Set.of(glowing).size == 4 and glowing.all(name => name is "C" | "E" | "G" | "F")
+  expect started() == [0, 4, 7] and stopped().is_empty()
+}

@@ -81,3 +81,25 @@ test "a flip during a replay branches off, and Undo gets back to the old ending"
   play(tab, "backspace backspace")
   expect frames(tab) == "C P Cm L A♭ R Fm"
 }
+
+test "Undo takes back one flip of a walk home, and calls off the rest" {
+  tab = open_and_play("p r p h")
+  wait(1.5s)
+  play(tab, "backspace")
+  wait(10s)
+  expect frames(tab) == "C P Cm R E♭ P E♭m P E♭"
+}
+
+test "Undo gets the old home back" {
+  tab = open_and_play("p l")
+  tab.click("Make this home")
+  play(tab, "backspace")
+  expect frames(tab) == "C P Cm L A♭"
+}
+
+test "when the lights go out far away, the camera comes back to the invitation" {
+  tab = open_and_play("right ".repeat(20))
+  expect tab.count(tile("0,0,major")) == 0
+  play(tab, "n")
+  expect tab.count(tile("0,0,major")) == 1
+}
