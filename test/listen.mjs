@@ -109,8 +109,8 @@ async function checkHandoff(listen, { inputs, kept, from, to, semitones }) {
   const solo = await listen([...cues.map((cue) => ({ ...cue, isLeftOut: true })), flip], 2);
   const check = (isTrue, fault) => assert.ok(isTrue, `from ${from} to ${to}: ${fault}`);
 
-  // The new voice begins on the old note, and slides to its own. Its vibrato, and the beating of its
-  // tones, put a twentieth of a second's pitch out by up to a third of a semitone.
+  // The new voice begins on the old note, and slides to its own. Its vibrato, and the beating of
+  // its tones, put a twentieth of a second's pitch out by up to a third of a semitone.
   const end = keyOf(to);
   const [first, midway, last] = [[1, 0.05], [1.04, 0.05], [1.3, 0.5]].map(([at, seconds]) =>
     pitchOf(during(solo, at, seconds), end - 4, end + 4),

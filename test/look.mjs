@@ -13,7 +13,7 @@ const chords = [
   ["l r p", "G♯/A♭ B D♯/E♭"],
 ];
 
-// Brightness runs from 0 to 255. Glass is about 34 when it's dark, and from 80 to 120 when it's lit.
+// Brightness runs from 0 to 255. Glass is about 34 when it's dark, and 80 to 120 when it's lit.
 const brightestDarkGlass = 45;
 const dimmestLitGlass = 70;
 
@@ -60,7 +60,8 @@ function readWindows() {
   const foot = document.querySelector(".subtitles").getBoundingClientRect().top;
   return [...document.querySelectorAll(".window")].flatMap((it) => {
     const box = it.querySelector(".glass").getBoundingClientRect();
-    if (box.left < 50 || box.top < 60 || box.right > stage.right - 50 || box.bottom > foot) return [];
+    if (box.left < 50 || box.right > stage.right - 50) return [];
+    if (box.top < 60 || box.bottom > foot) return [];
     return {
       name: it.textContent,
       at: it.dataset.at,

@@ -45,6 +45,7 @@ pub fn Walk.here(self) -> Triangle {
 
 pub fn Walk.chord_at(self, step: Int) -> Chord { @triangles[step].chord() }
 
+// From any step's chord, the flips that come after it lead to the chord that's lit.
 proof fn the_rest_leads_here(walk: Walk, step: Int) {
   require 0 <= step <= walk.flips.size
   claim way_home.destination(walk.triangles[step].chord(), walk.flips[step..])
@@ -141,7 +142,8 @@ pub fn Walk.chords_heard(self) -> Int {
   claim 1 <= result <= 24
 
   counts = @visits()
-  prove counts.has(@home())
+
+  // Each chord has its own number below 24.
   proof pigeonhole_in_range(counts.keys(), sung => 12 * Int(sung.quality) + sung.root, 0, 24)
   counts.size
 }
