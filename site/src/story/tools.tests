@@ -82,6 +82,16 @@ test "a flip during a replay branches off, and Undo gets back to the old ending"
   expect frames(tab) == "C P Cm L A♭ R Fm"
 }
 
+test "asking to go where the light already is leaves a replay to carry on at its own pace" {
+  tab = open_and_play("p l r")
+  tab.click("Replay")
+  if each(true, false) { tab.press("h") } else { tab.click(tile("0,0,major")) }
+  wait(1.5s)
+  expect frames(tab) == "C P Cm"
+  wait(5s)
+  expect frames(tab) == "C P Cm L A♭ R Fm"
+}
+
 test "Undo takes back one flip of a walk home, and calls off the rest" {
   tab = open_and_play("p r p h")
   wait(1.5s)
