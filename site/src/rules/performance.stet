@@ -110,6 +110,12 @@ pub fn Performance.apply(edit self, cue: Cue) -> SoundChange {
     will_be(@current, @planned, whole, [])
   }
 
+  // Unless a cue is meant to replace the walk, it keeps all of it or goes on from the lit triangle.
+  claim if cue is not :undo | :lights_out | :move_in | :open(_) and old @current is some(walk) {
+    (old @whole_walk() is some(whole) and will_be(@whole_walk(), [], whole, []))
+      or (any flip: Flip { will_be(@whole_walk(), [], walk, [flip]) })
+  }
+
   from = @sounding()
   match cue {
     :flip(flip) => @flip(flip)
