@@ -3,16 +3,18 @@
 import ./picture/camera
 import ./rules/chord { Flip }
 import ./rules/note { Note }
-import ./rules/performance { Cue, Performance }
+import ./rules/performance { Cue, Performance, Plan }
 import ./rules/scenes { Scene }
 import ./rules/walk { Walk }
 import ./rules/wall { Triangle, c_major }
 import ./sound/choir
 import ./sound/speaker { Ensemble, Speaker }
 
-const brisk_pace = 650ms
-const walking_pace = 1s
-const scene_pace = 1.2s
+table pace_of(plan: Plan) -> Duration {
+  :walking_to(_) => 650ms
+  :scene(_)      => 1.2s
+  else           => 1s
+}
 
 // A chord that's left alone ends after this long, so that the page doesn't drone on.
 const longest_breath = 20s
@@ -56,10 +58,11 @@ action sing(cue: Cue) {
 }
 
 // Gives a cue that makes a plan, and beats time until that's over or has been called off.
-action conduct(cue: Cue, pace: Duration) {
+action conduct(cue: Cue) {
   restart if running
 
   sing(cue)
+  pace = pace_of(@show.plan)
   await sleep(pace)
   while not @planned.is_empty() {
     sing(:beat)
@@ -81,17 +84,17 @@ task hush_when_hidden {
   }
 }
 
-pub fn choose(triangle: Triangle) { conduct(:choose(triangle), brisk_pace) }
+pub fn choose(triangle: Triangle) { conduct(:choose(triangle)) }
 
 pub fn flip(which: Flip) { sing(:flip(which)) }
 
-pub fn go_home() { conduct(:go_home, walking_pace) }
+pub fn go_home() { conduct(:go_home) }
 
 pub fn toggle_scene(chosen: Scene) {
-  if @scene == chosen { perform(:stop) } else { conduct(:play(chosen), scene_pace) }
+  if @scene == chosen { perform(:stop) } else { conduct(:play(chosen)) }
 }
 
-pub fn start_replay() { conduct(:replay, walking_pace) }
+pub fn start_replay() { conduct(:replay) }
 
 pub fn open(take received: Walk) { perform(:open(received)) }
 

@@ -151,6 +151,14 @@ fn take_step(tab: BrowserTab, chosen: Step) {
 }
 
 fn walk_home_as_offered(tab: BrowserTab, meanwhile: [Step]) {
+  // A replay that's at home carries on, so the walk home begins from its end.
+  if tab.is_visible("Stop") and tab.is_visible("You're home") {
+    heard = triads_in(tab, ".still")
+    take_step(tab, :press("h"))
+    expect triads_in(tab, ".still") == heard
+    tab.click("Stop")
+  }
+
   promised = triads_in(tab, ".still") + triads_in(tab, ".way span")
   take_step(tab, :press("h"))
   for aside in meanwhile { take_step(tab, aside) }

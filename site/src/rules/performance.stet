@@ -85,11 +85,11 @@ pub fn Performance.apply(edit self, cue: Cue) -> SoundChange {
 
   // The way that's taken is the one that was offered. Each beat plays one flip of a plan, and the
   // cues that are only about sound leave it alone.
-  claim if cue is :go_home and old @current is some(walk) {
+  claim if cue is :go_home and not old @ignores(cue) and old @current is some(walk) {
     @plan is :walking_home and will_be(@current, @planned, walk, walk.way_home())
   }
 
-  claim if cue is :choose(target) and old @current is some(walk) {
+  claim if cue is :choose(target) and not old @ignores(cue) and old @current is some(walk) {
     @plan == :walking_to(target) and will_be(@current, @planned, walk, walk.here().path_to(target))
   }
 
@@ -100,7 +100,7 @@ pub fn Performance.apply(edit self, cue: Cue) -> SoundChange {
       and (@is_muted or @sounding() is not none)
   }
 
-  claim if cue is :rest | :sing | :toggle_mute {
+  claim if cue is :rest | :sing | :toggle_mute or old @ignores(cue) {
     @current == old @current and @plan == old @plan and @planned == old @planned
   }
 
@@ -138,6 +138,13 @@ pub fn Performance.apply(edit self, cue: Cue) -> SoundChange {
   }
 
   SoundChange { from, to: @sounding() }
+}
+
+// A replay carries on when it's asked to go where the light already is.
+spec fn Performance.ignores(self, cue: Cue) -> Bool {
+  @plan is :replay(_)
+    and @current is some(walk)
+    and (cue == :choose(walk.here()) or (cue is :go_home and walk.here().chord() == walk.home()))
 }
 
 // Once its planned flips are played, the current walk will be `earlier` with `more` after it.
@@ -201,6 +208,8 @@ fn Performance.flip(edit self, which: Flip) {
 
 // The first choice lights a triangle. After that, the light walks to each one that's chosen.
 fn Performance.choose(edit self, triangle: Triangle) {
+  @is_resting = false
+  if @plan is :replay(_) and @lit() == triangle { return }
   @take_over()
   here = @lit() else return @change_to(Walk(triangle))
   @planned = here.path_to(triangle)
@@ -209,6 +218,8 @@ fn Performance.choose(edit self, triangle: Triangle) {
 }
 
 fn Performance.go_home(edit self) {
+  @is_resting = false
+  if @plan is :replay(whole) and @lit()?.chord() == whole.home() { return }
   @take_over()
   walk = @current else return
   @planned = walk.way_home()
