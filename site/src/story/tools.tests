@@ -14,6 +14,20 @@ test "Undo takes back a flip at a time, and at last puts the lights out" {
   expect Speaker.stop.calls.size == Speaker.start.calls.size
 }
 
+test "Undo tells the handoff that's heard, which is the last flip's in reverse" {
+  tab = open_and_play("p l r backspace")
+  expect tab.texts(css(".subtitle"))
+    == ["A♭ and C keep singing. F hands off to E♭, two semitones down."]
+}
+
+test "a jump to the end of a replay isn't told as a handoff" {
+  tab = open_and_play("p l r")
+  tab.click("Replay")
+  tab.click("Stop")
+  expect tab.texts(css(".subtitle")) == ["F, A♭ and C light up. Flip them with P, L or R."]
+  expect tab.count(css(".handoff, .lit.flipped")) == 0
+}
+
 test "one Undo brings back a walk that was cleared, even if it was cleared twice" {
   tab = open_and_play("p l n n")
   expect frames(tab) == "" and tab.is_disabled("New walk")
