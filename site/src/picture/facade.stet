@@ -41,7 +41,7 @@ pub view Facade() {
       }
       for triangle in @triangles key triangle { <Tile triangle={triangle}/> }
       if player.current is some(walk) {
-        <LitTriangle key={walk.here()} walk={walk}/>
+        <LitTriangle key={walk.here()} lit={walk.here()} last_move={player.last_move}/>
         <Trail walk={walk} planned={player.planned} in_view={@triangles}/>
       } else {
         <Invitation/>
@@ -52,7 +52,7 @@ pub view Facade() {
       if player.current is some(walk) {
         <g key={walk.here()}>
           <KeyHints lit={walk.here()} is_home={walk.here().chord() == walk.home()}/>
-          if walk.last_move() is some(move) { <Handoff move={move}/> }
+          if player.last_move is some(move) { <Handoff move={move}/> }
         </g>
       }
     </g>

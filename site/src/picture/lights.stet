@@ -1,21 +1,20 @@
 // The lit triangle, and what goes on round it as it flips.
 import ../player
 import ../rules/chord { Flip }
-import ../rules/walk { Move, Walk }
+import ../rules/walk { Move }
 import ../rules/wall { Triangle }
 import ./geometry
 import ./trail
 
 // This is drawn where it lands. Its animation folds it over from the other side of the hinge.
-pub view LitTriangle(walk: Walk) {
-  lit = walk.here()
-  last_flip = walk.flips.last() else Flip.parallel
+pub view LitTriangle(lit: Triangle, last_move: Move?) {
+  last_flip = last_move?.flip else Flip.parallel
   hinge = geometry.hinge_of(lit, last_flip)
   points = geometry.outline(geometry.corners_of(lit))
 
   <g
     class="lit {lit.quality.name}"
-    class.flipped={not walk.flips.is_empty()}
+    class.flipped={last_move is not none}
     style.transform-origin="{hinge.x}px {hinge.y}px"
     style.--hinge="{geometry.hinge_angle(last_flip)}deg"
   >

@@ -1,11 +1,11 @@
 // The sentences that tell what has just happened.
+import ./chord { Chord }
 import ./scenes
 import ./walk { Move, Walk }
 
-pub fn subtitle(walk: Walk) -> Text {
-  if walk.last_move() is some(move) { return tell_handoff(move) }
-  home = walk.home()
-  names = home.notes().map(sung => home.spell(sung))
+pub fn subtitle(lit: Chord, last_move: Move?) -> Text {
+  if last_move is some(move) { return tell_handoff(move) }
+  names = lit.notes().map(sung => lit.spell(sung))
   "{names[0]}, {names[1]} and {names[2]} light up. Flip them with P, L or R."
 }
 

@@ -1,8 +1,14 @@
+import ./chord { Flip }
 import ./helpers { walked }
+import ./wall { c_major }
 
-expect subtitle(walked("")) == "C, E and G light up. Flip them with P, L or R."
-expect subtitle(walked("L")) == "E and G keep singing. C hands off to B, one semitone down."
-expect subtitle(walked("R")) == "C and E keep singing. G hands off to A, two semitones up."
+fn subtitle_after(flip: Flip) -> Text {
+  subtitle(c_major.chord().flipped(flip), Move { from: c_major, flip })
+}
+
+expect subtitle(c_major.chord(), none) == "C, E and G light up. Flip them with P, L or R."
+expect subtitle_after(:leading_tone) == "E and G keep singing. C hands off to B, one semitone down."
+expect subtitle_after(:relative) == "C and E keep singing. G hands off to A, two semitones up."
 
 expect return_notice(walked("")) is none and return_notice(walked("PLPLP")) is none
 

@@ -3,7 +3,7 @@
 import extra/undo
 import ./chord { Chord, Flip }
 import ./scenes { Scene }
-import ./walk { Walk }
+import ./walk { Move, Walk }
 import ./wall { Triangle, c_major }
 import ./way_home
 
@@ -38,6 +38,8 @@ pub fn Performance.new() -> Performance {
 }
 
 pub fn Performance.lit(self) -> Triangle? { @current?.here() }
+
+pub fn Performance.last_move(self) -> Move? { (try @current).last_move() }
 
 // None is silence.
 pub fn Performance.sounding(self) -> Chord? {
@@ -114,6 +116,14 @@ pub fn Performance.apply(edit self, cue: Cue) -> SoundChange {
   claim if cue is not :undo | :lights_out | :move_in | :open(_) and old @current is some(walk) {
     (old @whole_walk() is some(whole) and will_be(@whole_walk(), [], whole, []))
       or (any flip: Flip { will_be(@whole_walk(), [], walk, [flip]) })
+  }
+
+  // When the light moves, the flip that's shown is the one that it made, or none if it jumped.
+  claim if old @lit() is some(left) and @lit() is some(reached) and left != reached {
+    match @last_move() {
+      some(move) => move.from == left and move.to() == reached
+      none => wall.lines_apart(left, reached) > 1
+    }
   }
 
   from = @sounding()
