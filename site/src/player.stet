@@ -30,7 +30,7 @@ pub live current = @show.current
 pub live planned = @show.planned
 pub live scene: Scene? = if @show.plan is :scene(playing) { playing } else { none }
 pub live lit = @show.lit()
-pub live last_move = @show.last_move()
+pub live last_move = @show.last_move
 pub live is_replaying = @show.plan is :replay(_)
 pub live whole_walk = @show.whole_walk()
 pub live can_undo = @show.can_undo()

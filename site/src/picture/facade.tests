@@ -32,7 +32,7 @@ test "the triangle folds over the edge that stays lit, and a note floats to the 
     ("p", "0deg", "78px -135px", "78px 135px"),
     ("l", "60deg", "0px 0px", "234px -135px"),
     ("r", "-60deg", "156px 0px", "-78px -135px"),
-    ("p l backspace", "60deg", "-78px 135px", "156px 0px"),
+    ("p l backspace", "60deg", "-78px 135px", "156px;"),  // Chromium leaves out a last 0px.
   )
   tab = open_and_play(key)
   expect (tab.attribute(css(".lit"), "style") else "").contains("--hinge: {hinge}")

@@ -3,7 +3,7 @@
 import extra/undo
 import ./chord { Chord, Flip }
 import ./scenes { Scene }
-import ./walk { Move, Walk }
+import ./walk { Move, Walk, move_between }
 import ./wall { Triangle, c_major }
 import ./way_home
 
@@ -16,6 +16,8 @@ pub type Performance {
   pub readonly plan: Plan = :idle,
   // The flips of the plan that are still to be played.
   pub readonly planned: List<Flip> = [],
+  // The flip that brought the light here. After Undo, that isn't the last flip of the walk.
+  pub readonly last_move: Move? = none,
   pub readonly is_muted: Bool = false,
   is_resting: Bool = true,
   history: undo.History<Walk?> = undo.History<Walk?>.new(),
@@ -38,8 +40,6 @@ pub fn Performance.new() -> Performance {
 }
 
 pub fn Performance.lit(self) -> Triangle? { @current?.here() }
-
-pub fn Performance.last_move(self) -> Move? { (try @current).last_move() }
 
 // None is silence.
 pub fn Performance.sounding(self) -> Chord? {
@@ -120,13 +120,16 @@ pub fn Performance.apply(edit self, cue: Cue) -> SoundChange {
 
   // When the light moves, the flip that's shown is the one that it made, or none if it jumped.
   claim if old @lit() is some(left) and @lit() is some(reached) and left != reached {
-    match @last_move() {
+    match @last_move {
       some(move) => move.from == left and move.to() == reached
       none => wall.lines_apart(left, reached) > 1
     }
   }
 
-  from = @sounding()
+  claim if @lit() == old @lit() { @last_move is none or @last_move == old @last_move }
+  claim if @current == old @current { @last_move == old @last_move }
+
+  (from, origin, step) = (@sounding(), @lit(), @current?.flips.size)
   match cue {
     :flip(flip) => @flip(flip)
     :choose(triangle) => @choose(triangle)
@@ -147,6 +150,7 @@ pub fn Performance.apply(edit self, cue: Cue) -> SoundChange {
     }
   }
 
+  if @lit() != origin or @current?.flips.size != step { @last_move = move_between(origin, @lit()) }
   SoundChange { from, to: @sounding() }
 }
 

@@ -68,12 +68,11 @@ pub data Move { from: Triangle, flip: Flip }
 
 pub fn Move.to(self) -> Triangle { @from.flipped(@flip) }
 
-pub fn Walk.last_move(self) -> Move? {
-  claim result?.flip == @flips.last()
-  claim if result is some(move) { move.to() == @here() }
-
-  flip = try @flips.last()
-  Move { from: @triangles[@flips.size - 1], flip }
+// This is none unless the two triangles are lit and share an edge.
+pub fn move_between(origin: Triangle?, target: Triangle?) -> Move? {
+  (from, to) = (try origin, try target)
+  if from.lines_between(to) > 1 { return none }
+  Move { from, flip: try from.flip_toward(to) }
 }
 
 // Home is a chord and not a place, so any triangle that sings it will do.
