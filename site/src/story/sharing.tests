@@ -24,6 +24,23 @@ test "a link opens its walk in silence, and offers to play it" {
   expect frames(tab) == ""
 }
 
+test "a reload keeps the walk, though it has gone on since it was shared" {
+  // It's muted, because a page that's unloading can't reach a test's speaker.
+  tab = open_and_play("m p l")
+  if each(false, true) { tab.click("Share") }
+  play(tab, "r")
+  tab.reload()
+  expect frames(tab) == "C P Cm L A♭ R Fm"
+}
+
+test "a link can be opened again after its walk has been left" {
+  tab = open_tab("/#Gm-LP")
+  play(tab, "n p r")
+  expect not tab.is_visible("Play it")
+  tab.visit("/#Gm-LP")
+  expect frames(tab) == "Gm L E♭ P E♭m" and tab.is_visible("Play it")
+}
+
 test "a damaged link says so, and leaves the page ready to play" {
   tab = open_tab("/#C-PLX")
   expect tab.is_visible("That link doesn't hold a walk.") and tab.is_visible("Light C major")
