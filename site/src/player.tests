@@ -2,7 +2,7 @@
 // and the speaker, and share no code with the rules.
 import random
 import test_tabs { BrowserTab, css, wait }
-import ./helpers { open_and_play, tile, window_at }
+import ./helpers { frames, open_and_play, tile, window_at }
 import ./rules/note { Note }
 import ./sound/speaker { Ensemble, Speaker }
 
@@ -187,4 +187,30 @@ test "the rules hold all through a long session of random steps" {
     for _ in 0..10 { take_step(tab, all_steps[dice.below(all_steps.size)]) }
     walk_home_as_offered(tab, [asides[dice.below(asides.size)]])
   }
+}
+
+test "after any step, the address has no other walk, and a reload brings back all of this one" {
+  set_time_limit(120s)
+  chosen = all_steps[each(0..all_steps.size)]
+
+  // It's muted, because a page that's unloading can't reach a test's speaker.
+  tab = open_and_play("m p r p r")
+  tab.click("Share")
+  shared = frames(tab)
+  take_step(tab, chosen)
+  if not shows_muted(tab) { tab.press("m") }
+  whole = if tab.is_visible("Stop") { shared } else { frames(tab) }
+  link = if whole == shared {
+    "#C-PRPR"
+  } else if chosen is :follow_link {
+    "#Abm-RLRLP"
+  } else {
+    ""
+  }
+
+  expect tab.address() == "/{link}"
+
+  tab.reload()
+  expect frames(tab) == whole
+  expect_every_rule(tab)
 }
