@@ -9,6 +9,7 @@ import ./rules/walk { Walk }
 import ./rules/wall { Triangle, c_major }
 import ./sound/choir
 import ./sound/speaker { Ensemble, Speaker }
+import ./story/saving
 
 table pace_of(plan: Plan) -> Duration {
   :walking_to(_) => 650ms
@@ -19,7 +20,7 @@ table pace_of(plan: Plan) -> Duration {
 // A chord that's left alone ends after this long, so that the page doesn't drone on.
 const longest_breath = 20s
 
-var show = Performance()
+var show = Performance(saving.saved_walk())
 
 pub var ensemble = Ensemble.choir
 
@@ -36,6 +37,8 @@ pub live whole_walk = @show.whole_walk()
 pub live can_undo = @show.can_undo()
 pub live is_muted = @show.is_muted
 pub live is_singing = @show.sounding() is not none
+
+task find_the_resumed_walk { camera.look_at(@lit else c_major) }
 
 fn perform(cue: Cue) {
   // The choir is told of each change just once, so its voices are those that the rules work out.

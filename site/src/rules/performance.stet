@@ -12,7 +12,7 @@ pub type Plan = idle | walking_to(Triangle) | walking_home | scene(Scene) | repl
 
 pub type Performance {
   // This is none while the wall is dark.
-  pub readonly current: Walk? = none,
+  pub readonly current: Walk?,
   pub readonly plan: Plan = :idle,
   // The flips of the plan that are still to be played.
   pub readonly planned: List<Flip> = [],
@@ -33,10 +33,11 @@ pub type Performance {
     walk.start() == whole.start() and walk.flips + @planned == whole.flips
   }
 
-pub fn Performance.new() -> Performance {
-  claim result.sounding() is none
+// `resumed` is the walk that was under way before a reload.
+pub fn Performance.new(take resumed: Walk?) -> Performance {
+  claim result.sounding() is none and result.whole_walk() == resumed
 
-  Performance {}
+  Performance { current: resumed }
 }
 
 pub fn Performance.lit(self) -> Triangle? { @current?.here() }

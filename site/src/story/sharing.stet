@@ -4,12 +4,13 @@ import router
 import widgets/toasts
 import ../player
 import ../rules/link
+import ./saving
 
 pub action copy_link() {
   skip if running
 
-  shared = player.whole_walk else return
-  router.replace("#{link.encode(shared)}")
+  code = saving.code else return
+  router.replace("#{code}")
   if await Clipboard.write("{window.origin}{Window.address()}") {
     toasts.show("The link to this walk is copied.", kind: :success)
   } else {
@@ -17,14 +18,29 @@ pub action copy_link() {
   }
 }
 
+// The address has a link only for as long as that's the walk, or a reload would go back to it.
 task open_link {
   restart on router.fragment()
 
+  offer_to_play.stop()
   code = router.fragment()
-  if code.is_empty() or player.whole_walk.map(link.encode) == code { return }
-  received =
-    link.decode(code) else return toasts.show("That link doesn't hold a walk.", kind: :warning)
-  player.open(received)
-  offer = "This link holds a walk of {received.flips.size.with_noun("flip", "flips")}."
+  if code.is_empty() { return }
+  if saving.code != code {
+    received =
+      link.decode(code) else return toasts.show("That link doesn't hold a walk.", kind: :warning)
+    offer_to_play(received.flips.size)
+    player.open(received)
+  }
+
+  opened = saving.code
+  await until saving.code != opened
+  (page, _) = Window.address().cut('#')
+  router.replace(Href.on_this_site(page) else "./")
+}
+
+action offer_to_play(flips: Int) {
+  restart if running
+
+  offer = "This link holds a walk of {flips.with_noun("flip", "flips")}."
   if await toasts.show_with_button(offer, "Play it", duration: 30s) { player.start_replay() }
 }

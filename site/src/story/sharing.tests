@@ -1,5 +1,5 @@
 import test_tabs { css, open_tab, wait }
-import ../helpers { SilentSpeaker, frames, open_and_play, play }
+import ../helpers { SilentSpeaker, frames, open_and_play, play, singers }
 import ../sound/speaker { Speaker }
 
 with test_tabs, Speaker = SilentSpeaker {}
@@ -31,6 +31,13 @@ test "a reload keeps the walk, though it has gone on since it was shared" {
   play(tab, "r")
   tab.reload()
   expect frames(tab) == "C P Cm L A♭ R Fm"
+}
+
+test "a walk that's far away comes back in view and in silence, and only in its own tab" {
+  tab = open_and_play("m " + "right ".repeat(20))
+  tab.reload()
+  expect singers(tab) == "A♯/B♭ D F" and tab.count(css(".hushed")) == 1
+  expect tab.is_disabled("Undo") and frames(open_tab("/")) == ""
 }
 
 test "a link can be opened again after its walk has been left" {
