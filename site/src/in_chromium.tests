@@ -1,5 +1,5 @@
 // These tests use the real synthesizer and real layout.
-import test_tabs { css, open_blank_tab, open_tab, wait }
+import test_tabs { becomes_true, css, open_blank_tab, open_tab, wait }
 import ./helpers { chord_name, open_and_play, play, tile }
 
 with test_tabs
@@ -48,6 +48,18 @@ test "the keys still work when the button that had the focus has been disabled" 
   wait(2s)
   play(tab, "r")
   expect chord_name(tab) == "A minor"
+}
+
+test "the arrows scroll the film when it has the focus, and leave the walk alone" {
+  set_time_limit(120s)
+  tab = open_tab("/#C-{"PR".repeat(20)}")
+  oldest = css(".film li:first-child")
+  before = tab.bounding_box(oldest).x
+  tab.press_in(css(".film"), "left")
+  expect chord_name(tab) == "C major"
+  expect becomes_true(60s, () => tab.bounding_box(oldest).x > before)
+  tab.press("p")
+  expect chord_name(tab) == "C minor"
 }
 
 test "a shared walk survives a reload in the middle of a chord" {

@@ -58,6 +58,12 @@ test "a knock rings a window's note, and for a moment all its namesakes glow" {
   expect tab.count(css(".window.glowing")) == 0 and chord_name(tab) == ""
 }
 
+test "a letter knocks on the window with that name" {
+  tab = open_tab("/")
+  tab.press("d")
+  expect Speaker.chime.calls.map(call => Int(call.args.rung)) == [2]
+}
+
 test "a knock glows beside a chord without disturbing it, and a second knock has its full time" {
   tab = open_and_play("")
   tab.click(window_at("2,0"))
