@@ -1,5 +1,5 @@
 import test_tabs { css, open_tab }
-import ../helpers { SilentSpeaker, open_and_play, singers, tile, window_at }
+import ../helpers { SilentSpeaker, open_and_play, play, singers, tile, window_at }
 import ../sound/speaker { Speaker }
 
 with test_tabs, Speaker = SilentSpeaker {}
@@ -24,6 +24,21 @@ test "a triangle lights its three windows, and just those with the same names gl
   }
 
   expect tab.texts(css(".window.glowing")).all(name => name is "A" | "C" | "E")
+}
+
+test "a key does all that a click does on any window, whether or not a chord is lit" {
+  // Four columns of three floors have every note once.
+  (window, keys) = (window_at("{each(-1..3)},{each(-1..2)}"), each("", "p"))
+  (by_mouse, by_key) = (open_tab("/"), open_tab("/"))
+  for tab in [by_mouse, by_key] { play(tab, keys) }
+  name = by_key.texts(window).join("")
+  by_mouse.click(window)
+  by_key.press((if name.contains("♯") { "shift+" } else { "" }) + name[..1].lower_ascii())
+
+  rung = Speaker.chime.calls.map(call => Int(call.args.rung))
+  expect rung.size == 2 and rung[0] == rung[1]
+  expect by_key.texts(css(".window.glowing")) == by_mouse.texts(css(".window.glowing"))
+  expect by_key.screen() == by_mouse.screen()
 }
 
 test "the triangle folds over the edge that stays lit, and a note floats to the new singer" {
