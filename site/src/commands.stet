@@ -3,11 +3,22 @@ import widgets/shortcuts { Command }
 import ./help
 import ./player
 import ./rules/chord { Flip }
+import ./rules/note { Note }
 import ./rules/wall { Edge }
 
-pub type Action = flip(Flip) | flip_over(Edge) | go_home | undo | new_walk | hush | mute | help
+pub type Action =
+  | flip(Flip)
+  | flip_over(Edge)
+  | knock(Note)
+  | go_home
+  | undo
+  | new_walk
+  | hush
+  | mute
+  | help
 
-pub const all: List<Command<Action>> = [
+// These are the ones that the help lists.
+pub const listed: List<Command<Action>> = [
   Command { id: :flip(:parallel), label: "Parallel flip", keys: "p" },
   Command { id: :flip(:leading_tone), label: "Leading-tone flip", keys: "l" },
   Command { id: :flip(:relative), label: "Relative flip", keys: "r" },
@@ -24,10 +35,20 @@ pub const all: List<Command<Action>> = [
   Command { id: :help, label: "How the wall works", keys: "?" },
 ]
 
+// A note's letter knocks on its window, and Shift makes it sharp.
+fn knock_on(rung: Note) -> Command<Action> {
+  name = note.spell(rung, :sharps)
+  shift = if name.contains("♯") { "shift+" } else { "" }
+  Command { id: :knock(rung), label: "Knock on {name}", keys: shift + name[..1].lower_ascii() }
+}
+
+pub const all = listed + List.filled_by(12, rung => knock_on(rung))
+
 pub fn run(chosen: Action) {
   match chosen {
     :flip(flip) => player.flip(flip)
     :flip_over(edge) => player.flip(wall.flip_over(player.lit?.quality else :major, edge))
+    :knock(rung) => player.knock(rung)
     :go_home => player.go_home()
     :undo => player.take_back()
     :new_walk => player.lights_out()

@@ -35,9 +35,10 @@ pub view Help() {
       </p>
       <p>
         "Click any triangle to walk there. Knock on a window to hear its note, and to see the "
-        "others that share its name."
+        "others that share its name. The keys " <kbd>"A"</kbd> " to " <kbd>"G"</kbd>
+        " knock too, with " <kbd>"Shift"</kbd> " for a sharp."
       </p>
     </div>
-    <shortcuts.Sheet commands={commands.all}/>
+    <shortcuts.Sheet commands={commands.listed}/>
   </dialog.Dialog>
 }

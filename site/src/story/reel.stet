@@ -18,7 +18,15 @@ pub view Reel() {
       }
       <Tools/>
     </header>
-    <div class="film" tabindex="0" role="group" aria-label="The chords so far">
+    // While the film has the focus, these two arrows scroll it and don't flip.
+    <div
+      class="film"
+      tabindex="0"
+      role="group"
+      aria-label="The chords so far"
+      on.keydown.left={event.stop_propagation()}
+      on.keydown.right={event.stop_propagation()}
+    >
       if player.current is some(walk) {
         <Frames walk={walk}/>
       } else {
