@@ -6,7 +6,7 @@ with test_tabs
 
 test "after a long walk, the singers and the newest frame are in view on any screen" {
   set_time_limit(120s)
-  (width, height) = each((1280, 800), (390, 700))
+  (width, height) = each((1280, 800), (390, 700), (834, 1194))
   tab = open_blank_tab()
   tab.resize(width, height)
   tab.set_reduced_motion(true)
@@ -22,6 +22,16 @@ test "after a long walk, the singers and the newest frame are in view on any scr
   newest = tab.bounding_box(css(".film li:last-child"))
   expect 0.0 < newest.x and newest.x + newest.width < F64(width)
   expect not tab.overflows_horizontally(css("html"))
+}
+
+test "on a laptop, a namesake of the first chord can be seen whole" {
+  set_time_limit(120s)
+  tab = open_and_play("")
+  stage = tab.bounding_box(css(".stage"))
+  subtitle = tab.bounding_box(css(".subtitle"))
+  expect tab.bounding_boxes(css(".window.glowing")).any(it => {
+    0.0 < it.x and it.x + it.width < stage.width and 0.0 < it.y and it.y + it.height < subtitle.y
+  })
 }
 
 test "the longest way home fits a narrow phone, and the whole panel fits a small laptop" {
