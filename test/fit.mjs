@@ -5,9 +5,9 @@ import assert from "node:assert/strict";
 import { withChromium } from "./chromium.mjs";
 
 // Phones and tablets both ways up, windows on half a screen, laptops and monitors.
-const screens = `320x568 390x700 667x375 844x390 600x900 768x1024 834x1194 1024x1366 1080x1800
-  800x600 1024x700 960x1000 1200x590 1200x680 1280x630 1280x720 1280x800 1366x650 1366x768 1440x790
-  1600x1200 1920x940 2560x1300 3440x1300`
+const screens = `320x568 390x700 640x360 667x375 740x360 844x390 600x900 768x1024 834x1194
+  1024x1366 1080x1800 800x600 900x660 1024x700 960x1000 1200x590 1200x680 1280x630 1280x720
+  1280x800 1366x650 1366x768 1440x790 1600x1200 1920x940 2560x1300 3440x1300`
   .split(/\s+/)
   .map((screen) => screen.split("x").map(Number));
 

@@ -21,13 +21,23 @@
 }
 
 /* With little room, the light stays in the middle of the space above the subtitles. */
-@media (width < 50rem), (height < 36rem), (aspect-ratio > 2.05) {
+@media (width < 60rem), (height < 40rem), (aspect-ratio > 2.05), (aspect-ratio < 0.8) {
   .world { transform: translate(var(--close-up)) }
   .facade { top: -2.5rem; height: calc(100% + 2.5rem) }
 }
 
+/* A smaller screen shows less of the wall, so that the nameplates can be read. */
+@media (width < 50rem), (width < 75rem) and (height < 50rem) {
+  .facade { scale: 1.15 }
+}
+
 @media (width < 36rem), (height < 30rem) and (width < 60rem) {
-  .facade { scale: 1.35 }
+  .facade { scale: 1.55 }
+}
+
+/* Beside the panel on a small phone, the subtitles wrap, and take up more of the wall. */
+@media (width < 50rem) and (height < 30rem) {
+  .facade { top: -4rem; height: calc(100% + 4rem); scale: 1.3 }
 }
 
 @keyframes fade-in {

@@ -6,8 +6,9 @@ import ../rules/wall { Apartment, Triangle }
 const column_width = 156
 pub const floor_height = 135
 
-pub const view_width = 1000
-pub const view_height = 700
+// This is wide enough to take in a namesake of the lit chord. A small screen zooms in from it.
+pub const view_width = 1150
+pub const view_height = 805
 
 pub data Point { x: Int, y: Int }
 
