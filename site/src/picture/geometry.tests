@@ -13,3 +13,28 @@ test "every window in view is drawn, wherever the camera is" (x: i16, y: i16) {
     }
   }
 }
+
+test "a glide begins with every window in view still drawn" (x: i16, y: i16, across: i8, down: i8) {
+  from = Point { x: Int(x) / 32, y: Int(y) / 32 }
+  to = Point { x: from.x + 3 * Int(across), y: from.y + 3 * Int(down) }
+  if not can_glide(from, to) { return }
+  drawn = apartments_around(to)
+  for window in apartments_around(from) {
+    // A window reaches 29 to each side of its place, and 43 above and below.
+    place = place_of(window)
+    is_in_view = (place.x - from.x).abs() < view_width / 2 + 29
+      and (place.y - from.y).abs() < view_height / 2 + 43
+    if is_in_view { expect drawn.has(window) }
+  }
+}
+
+test "the camera glides after a flip, and never cuts" (lit: Triangle, flip: Flip, x: i8, y: i8) {
+  near = Triangle {
+    ..lit,
+    root: Apartment { column: lit.root.column % 9, floor: lit.root.floor % 9 },
+  }
+
+  light = center_of(near)
+  camera = follow(Point { x: light.x + x, y: light.y + y }, light)
+  expect can_glide(camera, follow(camera, center_of(near.flipped(flip))))
+}
