@@ -59,7 +59,7 @@ pub fn follow(camera: Point, light: Point) -> Point {
 
 // A longer glide would start on a part of the wall that's no longer drawn.
 pub fn can_glide(from: Point, to: Point) -> Bool {
-  (to.x - from.x).abs() <= 2 * column_width and (to.y - from.y).abs() <= 2 * floor_height
+  (to.x - from.x).abs() <= 3 * column_width / 2 and (to.y - from.y).abs() <= floor_height
 }
 
 // The apartments to draw. They reach past the view, so that it stays full while the camera glides.
