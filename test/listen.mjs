@@ -142,10 +142,19 @@ async function checkKnocks(listen) {
   });
 }
 
+// This runs in the page, and gives the chord that's lit after a knock and two keys.
+async function playWithoutAudio() {
+  window.AudioContext = function () { throw new DOMException("No device", "NotSupportedError"); };
+  for (const input of ["0,0", "p", "l"]) await give(input);
+  return document.querySelector(".chord-name")?.textContent;
+}
+
 await withChromium(async (inNewTab) => {
   const listen = (cues, seconds) => inNewTab((tab) => tab.run(record, rate, cues, seconds));
   await checkChords(listen);
   await checkKnocks(listen);
   for (const handoff of handoffs) await checkHandoff(listen, handoff);
+  const lit = await inNewTab((tab) => tab.run(playWithoutAudio));
+  assert.equal(lit, "E minor", "the wall can't be played if the browser refuses sound");
 });
 console.log("Every chord, handoff and knock was heard.");
