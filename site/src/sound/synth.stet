@@ -24,8 +24,13 @@ pub Synth is Speaker {
 }
 
 // A browser allows sound only after a click or a key press, so this waits for the first note.
+// If it has no sound to give, the page plays in silence, and the next note tries again.
 fn open() -> Courtyard? {
-  if @opened is none and window.supports("AudioContext") { @opened = Courtyard(AudioContext()) }
+  if @opened is none and window.supports("AudioContext") {
+    context = AudioContext() catch _ { return none }
+    @opened = Courtyard(context)
+  }
+
   yard = try @opened
   if yard.context.state != :running { wake(yard.context) }
   yard
