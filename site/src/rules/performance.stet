@@ -22,6 +22,7 @@ pub type Performance {
   is_resting: Bool = true,
   history: undo.History<Walk?> = undo.History<Walk?>.new(),
 }
+  claim @history.max_steps > 0
   claim if @plan is :idle { @planned.is_empty() } else { @current is not none }
   claim if @plan is :walking_to(target) and @current is some(walk) {
     wall.destination(walk.here(), @planned) == target
@@ -119,6 +120,13 @@ pub fn Performance.apply(edit self, cue: Cue) -> SoundChange {
       or (any flip: Flip { will_be(@whole_walk(), [], walk, [flip]) })
   }
 
+  // One Undo brings back all of a walk that was cleared, or that a link took the place of.
+  claim if cue is :lights_out | :open(_) and old @whole_walk() is some(whole) { @undone() == whole }
+
+  claim if cue is :choose(target) and old @current is none {
+    @current is some(walk) and walk.triangles == [target]
+  }
+
   // When the light moves, the flip that's shown is the one that it made, or none if it jumped.
   claim if old @lit() is some(left) and @lit() is some(reached) and left != reached {
     match @last_move {
@@ -160,6 +168,12 @@ spec fn Performance.ignores(self, cue: Cue) -> Bool {
   @plan is :replay(_)
     and @current is some(walk)
     and (cue == :choose(walk.here()) or (cue is :go_home and walk.here().chord() == walk.home()))
+}
+
+spec fn Performance.undone(self) -> Walk? {
+  var history = copy @history, walk = copy @current
+  history.undo(edit walk)
+  walk
 }
 
 // Once its planned flips are played, the current walk will be `earlier` with `more` after it.
