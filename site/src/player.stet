@@ -38,7 +38,8 @@ pub live can_undo = @show.can_undo()
 pub live is_muted = @show.is_muted
 pub live is_singing = @show.sounding() is not none
 
-task find_the_resumed_walk { camera.look_at(@lit else c_major) }
+// After a reload, the walk may be far from where the camera starts.
+task find_the_walk { camera.look_at(@lit else c_major) }
 
 fn perform(cue: Cue) {
   // The choir is told of each change just once, so its voices are those that the rules work out.

@@ -135,6 +135,7 @@ pub fn Performance.apply(edit self, cue: Cue) -> SoundChange {
     }
   }
 
+  // While the light stays where it is, no new flip is shown.
   claim if @lit() == old @lit() { @last_move is none or @last_move == old @last_move }
   claim if @current == old @current { @last_move == old @last_move }
 
@@ -170,6 +171,7 @@ spec fn Performance.ignores(self, cue: Cue) -> Bool {
     and (cue == :choose(walk.here()) or (cue is :go_home and walk.here().chord() == walk.home()))
 }
 
+// The walk that Undo would bring back.
 spec fn Performance.undone(self) -> Walk? {
   var history = copy @history, walk = copy @current
   history.undo(edit walk)
@@ -235,7 +237,8 @@ fn Performance.flip(edit self, which: Flip) {
   @change_to(next)
 }
 
-// The first choice lights a triangle. After that, the light walks to each one that's chosen.
+// The first choice lights a triangle. After that, the light walks to each one that's chosen. Only
+// a flip branches off from a replay, so here and in `go_home` it goes on if there's none to make.
 fn Performance.choose(edit self, triangle: Triangle) {
   @is_resting = false
   if @plan is :replay(_) and @lit() == triangle { return }
