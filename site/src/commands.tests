@@ -33,3 +33,41 @@ test "one Escape stops a replay while a link's notice has the focus" {
   tab.press("escape")
   expect voices_sounding() == 0 and tab.is_visible("Replay")
 }
+
+// Tab comes round to where it began in fewer presses than this.
+const most_stops = 26
+
+test "one Escape brings silence and leaves no tip, wherever the focus and the pointer are" {
+  set_time_limit(120s)
+  (stops, is_pointing) = (each(0..most_stops), each(false, true))
+  tab = open_tab("/#C-PRPR")
+  expect tab.count(css("button, [tabindex='0']")) < most_stops
+  tab.click(["End credits", "Replay", "Walk me home"][stops % 3])
+  for _ in 0..stops { tab.press("tab") }
+  if is_pointing and tab.count(css("main :focus")) == 1 {
+    tab.hover(css("main :focus"))
+    tab.press("tab")
+  }
+
+  wait(500ms)
+  had_tip = tab.is_visible(role(:tooltip))
+  expect voices_sounding() == 3
+  tab.press("escape")
+  (tally, started) = (tab.texts(css(".tally")), Speaker.start.calls.size)
+  expect voices_sounding() == 0
+  wait(3s)
+  expect tab.texts(css(".tally")) == tally and Speaker.start.calls.size == started
+  if had_tip { expect not tab.is_visible(role(:tooltip)) }
+}
+
+test "while the help is open, Escape only closes it, even if it's held down" {
+  tab = open_tab("/")
+  tab.click("End credits")
+  tab.press("?")
+  tab.key_down("escape")
+  tab.key_repeat("escape")
+  tab.key_up("escape")
+  wait(3s)
+  expect tab.count(css("dialog")) == 0 and voices_sounding() == 3
+  expect tab.texts(css(".tally")) == ["2 flips · 3 of 24 chords"]
+}
