@@ -1,4 +1,6 @@
 // The keyboard.
+import browser
+import page
 import widgets/shortcuts { Command }
 import ./help
 import ./player
@@ -56,4 +58,20 @@ pub fn run(chosen: Action) {
     :mute => player.toggle_mute()
     :help => help.open()
   }
+}
+
+// A tip or a notice keeps Escape from the page's own handler, so this hears it before they do.
+task listen_for_escape {
+  window.on_keydown(event => hear_escape(event), capture: true)
+  await until false
+}
+
+fn hear_escape(event: KeyboardEvent) {
+  if event.key != "Escape" or event.repeat or help.is_open { return }
+  player.hush()
+
+  // When the pointer's tip goes, a button that kept the focus from a click would show its own.
+  if not page.exists("[role=tooltip]") { return }
+  clicked = document.query_selector("[data-tip]:focus:not([aria-describedby])")
+  if clicked?.as<HTMLElement>() is some(button) { button.blur() }
 }
