@@ -43,6 +43,23 @@ test "the longest way home fits a narrow phone, and the whole panel fits a small
   expect not tab.bounding_box("End credits").overlaps(tab.bounding_box(css(".reel")))
 }
 
+test "on a phone, a link's notice leaves the controls on the wall free" {
+  set_time_limit(120s)
+  tab = open_blank_tab()
+  tab.resize(390, 844)
+  tab.set_reduced_motion(true)
+  tab.visit("/#C-LPLPRL")
+  notice = tab.bounding_box(css(".toast"))
+  for label in ["Choir", "Strings", "Organ", "Mute", "Help"] {
+    expect not tab.bounding_box(label).overlaps(notice)
+    tab.tap(label)
+  }
+
+  tab.tap("Close")
+  tab.tap("Play it")
+  expect tab.is_visible("Stop")
+}
+
 test "a finger lights a triangle through its invitation, and flips it onto a neighbor" {
   set_time_limit(120s)
   tab = open_tab("/")
