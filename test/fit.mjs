@@ -1,11 +1,11 @@
 #!/usr/bin/env node
-// Walks the built page's light to each corner of the camera's slack, and checks what's in view
-// there on screens of every shape.
+// Checks what's in view on screens of every shape: with the built page's light at each corner of
+// the camera's slack, and with its messages piled up.
 import assert from "node:assert/strict";
 import { withChromium } from "./chromium.mjs";
 
 // Phones and tablets both ways up, windows on half a screen, laptops and monitors.
-const screens = `320x568 390x700 640x360 667x375 740x360 844x390 600x900 768x1024 834x1194
+const screens = `320x568 390x700 390x844 640x360 667x375 740x360 844x390 600x900 768x1024 834x1194
   1024x1366 1080x1800 800x600 900x660 1024x700 960x1000 1200x590 1200x680 1280x630 1280x720
   1280x800 1366x650 1366x768 1440x790 1600x1200 1920x940 2560x1300 3440x1300`
   .split(/\s+/)
@@ -20,7 +20,7 @@ const walks = ["p", ...corners, ...corners.map((keys) => keys + keys[2])];
 function countClear(selector) {
   const boxesOf = (it) => [...document.querySelectorAll(it)].map((e) => e.getBoundingClientRect());
   const [stage] = boxesOf(".stage");
-  const covers = boxesOf(".subtitle, .notice, .stage-controls");
+  const covers = boxesOf(".subtitle, .notice, .stage-controls, .toast");
   const overlap = (a, b) =>
     a.left < b.right && b.left < a.right && a.top < b.bottom && b.top < a.bottom;
   const isOnStage = ({ left, right, top, bottom }) =>
@@ -32,15 +32,23 @@ function countClear(selector) {
 // Namesakes are three floors apart, and only a laptop's screen has room for that.
 const hasRoomForNamesakes = (width, height) => width >= 1200 && width >= 1.25 * height;
 
-async function findFaults(tab, walk) {
+async function holdStill(tab) {
   const stillness = { name: "prefers-reduced-motion", value: "reduce" };
   await tab.send("Emulation.setEmulatedMedia", { features: [stillness] });
+}
+
+function resize(tab, width, height) {
+  const screen = { width, height, deviceScaleFactor: 1, mobile: false };
+  return tab.send("Emulation.setDeviceMetricsOverride", screen);
+}
+
+async function findFaults(tab, walk) {
+  await holdStill(tab);
   for (const key of walk.trim().split(" ")) await tab.run((it) => give(it), key);
 
   const faults = [];
   for (const [width, height] of screens) {
-    const screen = { width, height, deviceScaleFactor: 1, mobile: false };
-    await tab.send("Emulation.setDeviceMetricsOverride", screen);
+    await resize(tab, width, height);
     const report = (fault) => faults.push(`at ${width}x${height}, after ${walk.trim()}, ${fault}`);
     if ((await tab.run(countClear, ".window.singing")) !== 3) report("a singer is hidden");
     if (hasRoomForNamesakes(width, height) && (await tab.run(countClear, ".window.glowing")) === 0) {
@@ -50,9 +58,54 @@ async function findFaults(tab, walk) {
   return faults;
 }
 
-await withChromium(async (inNewTab) => {
+// This runs in the page. It brings up a message of each kind, and stops their timers.
+async function pileUpMessages() {
+  window.setTimeout = () => 0;
+  const messages = () => document.querySelectorAll(".toast").length;
+  for (const step of ["#nonsense", "#C-LPLPRL", "Share"]) {
+    const before = messages();
+    if (step.startsWith("#")) location.hash = step;
+    else await give(step);
+    while (messages() === before) await new Promise(requestAnimationFrame);
+  }
+}
+
+// This runs in the page. It names each control on the wall, and each button of a message, that a
+// finger would miss in the middle or near an edge.
+function buttonsOutOfReach() {
+  const spots = [[0.5, 0.5], [0.1, 0.5], [0.9, 0.5], [0.5, 0.1], [0.5, 0.9]];
+  const isInReach = (button) => {
+    const { x, y, width, height } = button.getBoundingClientRect();
+    return spots.every(([across, down]) =>
+      button.contains(document.elementFromPoint(x + across * width, y + down * height)),
+    );
+  };
+  return [...document.querySelectorAll(".stage button, .toast button")]
+    .filter((button) => !isInReach(button))
+    .map((button) => button.ariaLabel ?? button.textContent);
+}
+
+async function findFaultsOfMessages(tab) {
+  await holdStill(tab);
+  await tab.run(pileUpMessages);
+
   const faults = [];
+  for (const [width, height] of screens) {
+    await resize(tab, width, height);
+    const report = (fault) => faults.push(`at ${width}x${height}, with messages up, ${fault}`);
+    for (const scroll of [height, 0]) {
+      await tab.run((top) => scrollTo(0, top), scroll);
+      const missed = await tab.run(buttonsOutOfReach);
+      if (missed.length > 0) report(`these can't be tapped: ${missed.join(", ")}`);
+      if ((await tab.run(countClear, ".window.singing")) !== 3) report("a singer is hidden");
+    }
+  }
+  return faults;
+}
+
+await withChromium(async (inNewTab) => {
+  const faults = await inNewTab(findFaultsOfMessages);
   for (const walk of walks) faults.push(...(await inNewTab((tab) => findFaults(tab, walk))));
   assert.equal(faults.length, 0, faults.join("\n"));
 });
-console.log("The singers are in view on every screen, and so is a namesake on a large one.");
+console.log("The singers and the controls are in view on every screen.");
