@@ -69,7 +69,11 @@ main {
   background: #0b0a1ce6;
 }
 
-.toasts { --toasts-inset: 1rem auto auto 1rem }
+/* Messages lie over the head of the panel, so that they hide nothing on the wall. */
+.toasts { --toasts-inset: -0.4rem 0.7rem auto auto }
+
+/* There they could hide the help's Close button. */
+:root:has(:modal) .toasts { --toasts-inset: auto 1rem 1rem auto }
 
 h1, h2, p { margin: 0 }
 
@@ -85,6 +89,7 @@ h2 {
   main { display: block; height: auto }
   .stage { position: sticky; top: 0; z-index: 2; height: 56svh; background: var(--night) }
   .stage-controls { inset: 0.3rem 0.3rem auto auto; padding: 0.2rem }
+  .toasts { --toasts-inset: calc(56svh - 0.5rem) auto auto 1rem }
   html { scroll-padding-top: 58svh }
 }
 

@@ -46,7 +46,8 @@ test "the longest way home fits a narrow phone, and the whole panel fits a small
 test "on a phone, a link's notice leaves the controls on the wall free" {
   set_time_limit(120s)
   tab = open_blank_tab()
-  tab.resize(390, 844)
+  (width, height) = each((390, 844), (844, 390))
+  tab.resize(width, height)
   tab.set_reduced_motion(true)
   tab.visit("/#C-LPLPRL")
   notice = tab.bounding_box(css(".toast"))
@@ -55,6 +56,7 @@ test "on a phone, a link's notice leaves the controls on the wall free" {
     tab.tap(label)
   }
 
+  expect not tab.bounding_box("Close").overlaps(tab.bounding_box(css(".toast")))
   tab.tap("Close")
   tab.tap("Play it")
   expect tab.is_visible("Stop")
