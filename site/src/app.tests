@@ -69,3 +69,12 @@ test "the help lists the keys, which don't flip until it's closed" {
   play(tab, "p escape l")
   expect tab.count(css("dialog")) == 0 and chord_name(tab) == "E minor"
 }
+
+test "the help gives each command one row, with all of its keys" {
+  tab = open_and_play("?")
+  (labels, keys) = (tab.texts(css("dl.shortcuts dt")), tab.texts(css("dl.shortcuts dd")))
+  expect Set.of(labels).size == labels.size and keys.size == labels.size
+  rows = Map.of(List.filled_by(labels.size, row => row), row => (labels[row], keys[row]))
+  expect rows.get("Flip over the level edge") == "↑ or ↓"
+  expect rows.get("Undo") == "Backspace or Ctrl Z"
+}
