@@ -39,6 +39,23 @@ pub view Help() {
         " knock too, with " <kbd>"Shift"</kbd> " for a sharp."
       </p>
     </div>
-    <shortcuts.Sheet commands={commands.listed}/>
+    <KeyList/>
   </dialog.Dialog>
+}
+
+// shortcuts.Sheet would give a command a row for each of its keys.
+view KeyList() {
+  <dl class="shortcuts">
+    for label in Set.of(commands.listed.map(it => it.label)) {
+      <div>
+        <dt>{label}</dt>
+        <dd>
+          for i, command in commands.listed.filter(it => it.label == label) key i {
+            if i > 0 { " or " }
+            <shortcuts.KeyCaps keys={command.keys}/>
+          }
+        </dd>
+      </div>
+    }
+  </dl>
 }
