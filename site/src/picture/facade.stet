@@ -10,7 +10,7 @@ import ./masonry
 import ./trail { Trail }
 import ./windows { ApartmentWindow, Halo }
 
-live apartments = geometry.apartments_around(camera.position)
+live apartments = geometry.apartments_around(camera.position, geometry.close_extent)
 
 live triangles =
   @apartments.flat_map(root => Quality.all.map(quality => Triangle { root, quality }))
@@ -35,7 +35,7 @@ pub view Facade() {
       style.--loose-shot="{-camera.position.x}px, {-camera.position.y}px"
       style.--close-up="{-camera.subject.x}px, {-camera.subject.y}px"
     >
-      <masonry.Bricks camera={camera.position}/>
+      <masonry.Bricks camera={camera.position} extent={geometry.close_extent}/>
       for apartment in @apartments key apartment {
         <Halo apartment={apartment} light={light_in(apartment)}/>
       }

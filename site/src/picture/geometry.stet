@@ -3,7 +3,7 @@ import ../rules/chord { Flip }
 import ../rules/wall { Apartment, Triangle }
 
 // These make the triangles almost exactly equilateral.
-const column_width = 156
+pub const column_width = 156
 pub const floor_height = 135
 
 // This is wide enough to take in a namesake of the lit chord. A small screen zooms in from it.
@@ -58,17 +58,36 @@ pub fn follow(camera: Point, light: Point) -> Point {
 }
 
 // A longer glide would start on a part of the wall that's no longer drawn.
+const longest_glide = Point { x: 3 * column_width / 2, y: floor_height }
+
 pub fn can_glide(from: Point, to: Point) -> Bool {
-  (to.x - from.x).abs() <= 3 * column_width / 2 and (to.y - from.y).abs() <= floor_height
+  (to.x - from.x).abs() <= longest_glide.x and (to.y - from.y).abs() <= longest_glide.y
 }
 
-// The apartments to draw. They reach past the view, so that it stays full while the camera glides.
-pub fn apartments_around(camera: Point) -> List<Apartment> {
+// How far a window reaches from its place.
+const window_reach = Point { x: 29, y: 43 }
+
+// How many columns and floors are drawn on each side of the middle one.
+pub data Extent { columns: Int, floors: Int }
+
+// `reach` is how far the view goes each way from the camera. More than that is drawn, so that it
+// stays full while the camera glides.
+pub fn Extent.covering(reach: Point) -> Extent {
+  Extent {
+    columns: (reach.x + window_reach.x + longest_glide.x + column_width / 2) / column_width,
+    floors: (reach.y + window_reach.y + longest_glide.y + floor_height / 2) / floor_height,
+  }
+}
+
+pub const close_extent = Extent.covering(Point { x: view_width / 2, y: view_height / 2 })
+
+// The apartments to draw.
+pub fn apartments_around(camera: Point, extent: Extent) -> List<Apartment> {
   middle_floor = (floor_height / 2 - camera.y).floor_div(floor_height)
   var apartments = List<Apartment>()
-  for floor in middle_floor - 4..=middle_floor + 4 {
+  for floor in middle_floor - extent.floors..=middle_floor + extent.floors {
     middle_column = (camera.x - (floor - 1) * column_width / 2).floor_div(column_width)
-    for column in middle_column - 5..=middle_column + 5 {
+    for column in middle_column - extent.columns..=middle_column + extent.columns {
       apartments.push(Apartment { column, floor })
     }
   }

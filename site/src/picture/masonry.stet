@@ -1,5 +1,5 @@
 // The bricks and ledges behind the windows.
-import ./geometry { Point, floor_height, view_height, view_width }
+import ./geometry { Extent, Point, column_width, floor_height }
 
 pub view Patterns() {
   <pattern id="bricks" width="156" height="54" patternUnits="userSpaceOnUse">
@@ -31,10 +31,11 @@ pub view Patterns() {
   </pattern>
 }
 
-pub view Bricks(camera: Point) {
-  (x, y) = (camera.x - view_width, camera.y - view_height)
+pub view Bricks(camera: Point, extent: Extent) {
+  (width, height) = ((2 * extent.columns + 4) * column_width, (2 * extent.floors + 4) * floor_height)
+  (x, y) = (camera.x - width / 2, camera.y - height / 2)
 
-  <rect x={x} y={y} width={2 * view_width} height={2 * view_height} fill="url(#bricks)"/>
-  <rect x={x} y={y} width={2 * view_width} height={2 * view_height} fill="url(#ledges)"/>
-  <rect x={x} y={y} width={2 * view_width} height={2 * view_height} fill="url(#bulbs)"/>
+  <rect x={x} y={y} width={width} height={height} fill="url(#bricks)"/>
+  <rect x={x} y={y} width={width} height={height} fill="url(#ledges)"/>
+  <rect x={x} y={y} width={width} height={height} fill="url(#bulbs)"/>
 }
