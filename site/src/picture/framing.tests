@@ -1,0 +1,41 @@
+import ../rules/chord { Quality }
+import ../rules/walk { Walk }
+import ../rules/wall { Apartment, Triangle }
+
+const upright_phone = Stage { width: 390, above: 46, room: 328, below: 99 }
+const sideways_phone = Stage { width: 472, above: 35, room: 183, below: 70 }
+
+expect upright_phone.frame() == :tall and sideways_phone.frame() == :flat
+expect Stage { width: 3072, above: 58, room: 1006, below: 123 }.frame() == :tall
+
+// The room's height sets the scale on a phone, and the width does on an upright tablet.
+expect upright_phone.reach() == Point { x: 488, y: 658 }
+expect sideways_phone.reach() == Point { x: 787, y: 539 }
+expect Stage { width: 480, above: 60, room: 900, below: 120 }.reach() == Point { x: 360, y: 855 }
+
+// Four columns of three floors have every note once.
+fn each_chord() -> Triangle {
+  root = Apartment { column: each(-1..3), floor: each(-1..2) }
+  Triangle { root, quality: each(Quality.major, Quality.minor) }
+}
+
+test "for any chord and home, each frame has the singers, their namesakes and the way home" {
+  (frame, home, lit) = (each(Frame.tall, Frame.flat), each_chord(), each_chord())
+  light = geometry.center_of(lit)
+
+  // No window or house reaches more than 29 to a side, and they reach 43 and 27 up and down.
+  shown = geometry.apartments_around(light, geometry.close_extent).filter(window => {
+    place = geometry.place_of(window)
+    (place.x - light.x).abs() + 29 <= frame.across and (place.y - light.y).abs() + 43 <= frame.down
+  })
+
+  for singer in lit.corners() {
+    expect shown.has(singer) and shown.any(it => it != singer and it.note() == singer.note())
+  }
+
+  for step in Walk.along(home, home.path_to(lit)).walk_home().triangles {
+    sign = geometry.center_of(step)
+    expect (sign.x - light.x).abs() + 29 <= frame.across
+    expect (sign.y - light.y).abs() + 27 <= frame.down
+  }
+}
