@@ -49,6 +49,15 @@ main {
 
 .stage { grid-area: stage; position: relative; overflow: hidden }
 
+/*
+ * The rows are for the controls, the wide shot's frame and the subtitles. The last has room for a
+ * notice, so that the wall keeps its size as those come and go.
+ */
+.stage.wide-shot {
+  display: grid;
+  grid-template: var(--head, 3.6rem) minmax(6rem, 1fr) minmax(var(--foot, 7.7rem), auto) / minmax(10rem, 1fr);
+}
+
 /* The wall fades into the dark at its edges. */
 .stage::after {
   content: "";
@@ -69,6 +78,8 @@ main {
   background: #0b0a1ce6;
 }
 
+.shot[aria-pressed="true"] { background: var(--gold); color: var(--night) }
+
 /* Messages lie over the head of the panel, so that they hide nothing on the wall. */
 .toasts { --toasts-inset: -0.4rem 0.7rem auto auto }
 
@@ -84,16 +95,21 @@ h2 {
   text-transform: uppercase;
 }
 
+@media (width < 50rem), (height < 36rem) {
+  .stage { --foot: 6.3rem }
+}
+
 /* On a phone the wall stays in view while the controls scroll under it. */
 @media (width < 50rem) and (orientation: portrait) {
   main { display: block; height: auto }
-  .stage { position: sticky; top: 0; z-index: 2; height: 56svh; background: var(--night) }
+  .stage { position: sticky; top: 0; z-index: 2; height: 56svh; background: var(--night); --head: 2.9rem }
   .stage-controls { inset: 0.3rem 0.3rem auto auto; padding: 0.2rem }
   .toasts { --toasts-inset: calc(56svh - 0.5rem) auto auto 1rem }
   html { scroll-padding-top: 58svh }
 }
 
 @media (height < 30rem) {
+  .stage { --head: 2.2rem; --foot: 4.4rem }
   .stage-controls { inset: 0 0 auto auto; scale: 0.8; transform-origin: top right }
 }
 

@@ -6,6 +6,7 @@ import widgets/tooltips
 import ./commands
 import ./help { Help }
 import ./panel/panel { Panel }
+import ./picture/camera
 import ./picture/facade { Facade }
 import ./player
 import ./rules/performance { Performance }
@@ -33,11 +34,21 @@ fn press(event: KeyEvent) {
 
 view Page() {
   <main class="dark" on.keydown={press(event)}>
-    <div class="stage" class.hushed={not player.is_singing}>
+    <div class="stage" class.hushed={not player.is_singing} class.wide-shot={camera.is_wide}>
       <Facade/>
       <Subtitles/>
       <div class="stage-controls">
         <SoundControls/>
+        <button
+          class="icon shot"
+          aria-label="Wide shot"
+          aria-pressed={camera.is_wide}
+          data-tip="Wide shot"
+          data-tip-keys="W"
+          on.click={camera.toggle_wide()}
+        >
+          <Icon name={if camera.is_wide { icons.zoom_in } else { icons.zoom_out }}/>
+        </button>
         <button
           class="icon"
           aria-label="Help"

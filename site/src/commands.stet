@@ -3,6 +3,7 @@ import browser
 import page
 import widgets/shortcuts { Command }
 import ./help
+import ./picture/camera
 import ./player
 import ./rules/chord { Flip }
 import ./rules/note { Note }
@@ -17,6 +18,7 @@ pub type Action =
   | new_walk
   | hush
   | mute
+  | wide_shot
   | help
 
 // These are the ones that the help lists.
@@ -34,6 +36,7 @@ pub const listed: List<Command<Action>> = [
   Command { id: :new_walk, label: "Turn the lights out for a new walk", keys: "n" },
   Command { id: :hush, label: "Stop and hush", keys: "escape" },
   Command { id: :mute, label: "Mute or unmute", keys: "m" },
+  Command { id: :wide_shot, label: "Wide shot or close view", keys: "w" },
   Command { id: :help, label: "How the wall works", keys: "?" },
 ]
 
@@ -56,6 +59,7 @@ pub fn run(chosen: Action) {
     :new_walk => player.lights_out()
     :hush => player.hush()
     :mute => player.toggle_mute()
+    :wide_shot => camera.toggle_wide()
     :help => help.open()
   }
 }

@@ -38,6 +38,10 @@ pub view Help() {
         "others that share its name. The keys " <kbd>"A"</kbd> " to " <kbd>"G"</kbd>
         " knock too, with " <kbd>"Shift"</kbd> " for a sharp."
       </p>
+      <p>
+        <b>"Wide shot"</b> ", the magnifying glass beside Mute, stands back to show a namesake of "
+        "each singer and the whole way home. Press it again for the close view."
+      </p>
     </div>
     <KeyList/>
   </dialog.Dialog>

@@ -51,7 +51,7 @@ test "on a phone, a link's notice leaves the controls on the wall free" {
   tab.set_reduced_motion(true)
   tab.visit("/#C-LPLPRL")
   notice = tab.bounding_box(css(".toast"))
-  for label in ["Choir", "Strings", "Organ", "Mute", "Help"] {
+  for label in ["Choir", "Strings", "Organ", "Mute", "Wide shot", "Help"] {
     expect not tab.bounding_box(label).overlaps(notice)
     tab.tap(label)
   }

@@ -40,6 +40,10 @@
   .facade { top: -4rem; height: calc(100% + 4rem); scale: 1.3 }
 }
 
+/* The frame fits between the controls and the subtitles, and the wall spills out to fill the stage. */
+:global(.wide-shot) .facade { position: static; grid-row: 2; overflow: visible; height: 100%; scale: none }
+:global(.wide-shot) .world { transform: translate(var(--close-up)) }
+
 @keyframes fade-in {
   from { opacity: 0 }
 }

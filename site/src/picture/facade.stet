@@ -4,13 +4,13 @@ import ../rules/chord { Quality }
 import ../rules/lighting { Light }
 import ../rules/wall { Apartment, Triangle }
 import ./camera
-import ./geometry { view_height, view_width }
+import ./geometry
 import ./lights { Handoff, Invitation, KeyHints, LitTriangle }
 import ./masonry
 import ./trail { Trail }
 import ./windows { ApartmentWindow, Halo }
 
-live apartments = geometry.apartments_around(camera.position, geometry.close_extent)
+live apartments = geometry.apartments_around(camera.position, camera.extent)
 
 live triangles =
   @apartments.flat_map(root => Quality.all.map(quality => Triangle { root, quality }))
@@ -23,8 +23,8 @@ pub view Facade() {
   <svg
     class="facade"
     class.waiting={player.current is none and player.knocked is none}
-    viewBox="{-view_width / 2} {-view_height / 2} {view_width} {view_height}"
-    preserveAspectRatio="xMidYMid slice"
+    viewBox="{-camera.frame.x} {-camera.frame.y} {2 * camera.frame.x} {2 * camera.frame.y}"
+    preserveAspectRatio={if camera.is_wide { "xMidYMid meet" } else { "xMidYMid slice" }}
     role="img"
     aria-label="An apartment wall at night, with a note in each window"
   >
@@ -35,7 +35,7 @@ pub view Facade() {
       style.--loose-shot="{-camera.position.x}px, {-camera.position.y}px"
       style.--close-up="{-camera.subject.x}px, {-camera.subject.y}px"
     >
-      <masonry.Bricks camera={camera.position} extent={geometry.close_extent}/>
+      <masonry.Bricks camera={camera.position} extent={camera.extent}/>
       for apartment in @apartments key apartment {
         <Halo apartment={apartment} light={light_in(apartment)}/>
       }

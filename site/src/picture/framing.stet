@@ -3,9 +3,9 @@ import ./geometry { Point }
 
 // How far the shot reaches from the light, each way. The tall frame takes in the namesakes that are
 // three floors up or down, and the flat one those that are further off to the sides.
-pub table Frame | across: Int | down: Int {
-  tall          | 360         | 410
-  flat          | 590         | 305
+pub table Frame | reach: Point {
+  tall          | Point { x: 360, y: 410 }
+  flat          | Point { x: 590, y: 305 }
 }
 
 // The stage, in pixels. Its room is the height that's left for the frame, with the controls above
@@ -25,5 +25,6 @@ pub fn Stage.reach(self) -> Point {
 
 // Half of the length of wall that these pixels show, when the frame just fits its room.
 fn Stage.half_on_wall(self, pixels: Int) -> Int {
-  max((pixels * @frame().across).ceil_div(@width), (pixels * @frame().down).ceil_div(@room))
+  framed = @frame().reach
+  max((pixels * framed.x).ceil_div(@width), (pixels * framed.y).ceil_div(@room))
 }

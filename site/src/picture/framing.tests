@@ -24,10 +24,12 @@ test "for any chord and home, each frame has the singers, their namesakes and th
   light = geometry.center_of(lit)
 
   // No window or house reaches more than 29 to a side, and they reach 43 and 27 up and down.
-  shown = geometry.apartments_around(light, geometry.close_extent).filter(window => {
-    place = geometry.place_of(window)
-    (place.x - light.x).abs() + 29 <= frame.across and (place.y - light.y).abs() + 43 <= frame.down
-  })
+  shown = geometry.apartments_around(light, geometry.Extent.covering(frame.reach))
+    .filter(window => {
+      place = geometry.place_of(window)
+      (place.x - light.x).abs() + 29 <= frame.reach.x
+        and (place.y - light.y).abs() + 43 <= frame.reach.y
+    })
 
   for singer in lit.corners() {
     expect shown.has(singer) and shown.any(it => it != singer and it.note() == singer.note())
@@ -35,7 +37,7 @@ test "for any chord and home, each frame has the singers, their namesakes and th
 
   for step in Walk.along(home, home.path_to(lit)).walk_home().triangles {
     sign = geometry.center_of(step)
-    expect (sign.x - light.x).abs() + 29 <= frame.across
-    expect (sign.y - light.y).abs() + 27 <= frame.down
+    expect (sign.x - light.x).abs() + 29 <= frame.reach.x
+    expect (sign.y - light.y).abs() + 27 <= frame.reach.y
   }
 }

@@ -6,11 +6,13 @@ import ../rules/wall { Apartment, Triangle }
 pub const column_width = 156
 pub const floor_height = 135
 
-// This is wide enough to take in a namesake of the lit chord. A small screen zooms in from it.
-pub const view_width = 1150
-pub const view_height = 805
-
 pub data Point { x: Int, y: Int }
+
+// How far the close view reaches each way from its middle. That's enough to take in a namesake of
+// the lit chord, but a small screen zooms in from it.
+pub const close_reach = Point { x: 575, y: 402 }
+
+pub fn Point.plus(self, other: Point) -> Point { Point { x: @x + other.x, y: @y + other.y } }
 
 pub fn Point.translation(self) -> Text { "translate({@x} {@y})" }
 
@@ -45,7 +47,7 @@ pub table hinge_angle(flip: Flip) -> Int {
 }
 
 // How far the light may stray from the middle of the view.
-const slack = Point { x: 78, y: 90 }
+pub const slack = Point { x: 78, y: 90 }
 
 // Moves the camera just far enough to keep up with the light.
 pub fn follow(camera: Point, light: Point) -> Point {
@@ -78,8 +80,6 @@ pub fn Extent.covering(reach: Point) -> Extent {
     floors: (reach.y + window_reach.y + longest_glide.y + floor_height / 2) / floor_height,
   }
 }
-
-pub const close_extent = Extent.covering(Point { x: view_width / 2, y: view_height / 2 })
 
 // The apartments to draw.
 pub fn apartments_around(camera: Point, extent: Extent) -> List<Apartment> {

@@ -1,14 +1,11 @@
 expect outline(corners_of(wall.c_major)) == "0,0 78,-135 156,0"
 expect center_of(wall.c_major.flipped(:parallel)) == Point { x: 78, y: 45 }
 
-expect close_extent == Extent { columns: 5, floors: 4 }
+expect Extent.covering(close_reach) == Extent { columns: 5, floors: 4 }
 
 // The close view, and a view of any other size.
 fn each_reach(wide: u8, high: u8) -> Point {
-  each(
-    Point { x: view_width / 2, y: view_height / 2 },
-    Point { x: 7 * Int(wide), y: 4 * Int(high) },
-  )
+  each(close_reach, Point { x: 7 * Int(wide), y: 4 * Int(high) })
 }
 
 test "every window in view is drawn, wherever the camera is" (x: i16, y: i16, wide: u8, high: u8) {

@@ -32,7 +32,8 @@ pub view Patterns() {
 }
 
 pub view Bricks(camera: Point, extent: Extent) {
-  (width, height) = ((2 * extent.columns + 4) * column_width, (2 * extent.floors + 4) * floor_height)
+  (width, height) =
+    ((2 * extent.columns + 4) * column_width, (2 * extent.floors + 4) * floor_height)
   (x, y) = (camera.x - width / 2, camera.y - height / 2)
 
   <rect x={x} y={y} width={width} height={height} fill="url(#bricks)"/>

@@ -12,6 +12,8 @@
   pointer-events: none;
 }
 
+:global(.wide-shot) .subtitles { position: relative; grid-row: 3; align-self: end }
+
 .subtitle { font: italic 1.25rem / 1.3 var(--font-heading) }
 
 .notice {
