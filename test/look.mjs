@@ -160,8 +160,11 @@ function windLamps() {
 }
 
 // A new walk moves the camera, so some of these windows are newly drawn and some aren't.
-async function checkIdleLamps(tab) {
+// The wide shot draws more of them, some time after the lamps have begun.
+async function checkIdleLamps(tab, laterKeys = []) {
   await photograph(tab, "p l r l r n");
+  await tab.run(windLamps);
+  for (const key of laterKeys) await photograph(tab, key);
   const everLit = new Set();
   for (let second = 0; second < 24; second++) {
     const lamps = await tab.run(windLamps);
@@ -176,5 +179,6 @@ async function checkIdleLamps(tab) {
 
 await withChromium(async (inNewTab) => {
   for (const check of [checkChords, checkKnocks, checkTrail, checkIdleLamps]) await inNewTab(check);
+  await inNewTab((tab) => checkIdleLamps(tab, ["w"]));
 });
 console.log("Namesakes glow together, and the trail shows.");

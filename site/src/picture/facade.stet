@@ -46,9 +46,12 @@ pub view Facade() {
       } else {
         <Invitation/>
       }
-      for apartment in @apartments key apartment {
-        <ApartmentWindow apartment={apartment} light={light_in(apartment)}/>
-      }
+      // When more or fewer are drawn, they all start afresh, so that their lamps keep in step.
+      <g key={camera.extent}>
+        for apartment in @apartments key apartment {
+          <ApartmentWindow apartment={apartment} light={light_in(apartment)}/>
+        }
+      </g>
       if player.current is some(walk) {
         <g key={walk.here()}>
           <KeyHints lit={walk.here()} is_home={walk.here().chord() == walk.home()}/>

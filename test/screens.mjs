@@ -1,0 +1,32 @@
+// The screens that the page has to fit, for fit.mjs and wide.mjs.
+
+// Phones and tablets both ways up, windows on half a screen, laptops and monitors.
+export const screens = `320x568 390x700 390x844 640x360 667x375 740x360 844x390 600x900 768x1024
+  800x1280 834x1194 1024x1366 1080x1800 800x600 900x660 1024x700 1194x834 960x1000 1200x590
+  1200x680 1280x630 1280x720 1280x800 1366x650 1366x768 1440x790 1600x1200 1920x940 2560x1300
+  3440x1300`
+  .split(/\s+/)
+  .map((screen) => screen.split("x").map(Number));
+
+// This runs in the page. It counts the things that are neither cut off nor covered.
+export function countClear(selector) {
+  const boxesOf = (it) => [...document.querySelectorAll(it)].map((e) => e.getBoundingClientRect());
+  const [stage] = boxesOf(".stage");
+  const covers = boxesOf(".subtitle, .notice, .stage-controls, .toast");
+  const overlap = (a, b) =>
+    a.left < b.right && b.left < a.right && a.top < b.bottom && b.top < a.bottom;
+  const isOnStage = ({ left, right, top, bottom }) =>
+    stage.left <= left && right <= stage.right && stage.top <= top && bottom <= stage.bottom;
+  const isClear = (box) => isOnStage(box) && !covers.some((cover) => overlap(box, cover));
+  return boxesOf(selector).filter(isClear).length;
+}
+
+export async function holdStill(tab) {
+  const stillness = { name: "prefers-reduced-motion", value: "reduce" };
+  await tab.send("Emulation.setEmulatedMedia", { features: [stillness] });
+}
+
+export function resize(tab, width, height) {
+  const screen = { width, height, deviceScaleFactor: 1, mobile: false };
+  return tab.send("Emulation.setDeviceMetricsOverride", screen);
+}

@@ -1,0 +1,69 @@
+#!/usr/bin/env node
+// Checks what the built page's wide shot has in view, on screens of every shape.
+import assert from "node:assert/strict";
+import { withChromium } from "./chromium.mjs";
+import { countClear, holdStill, resize, screens } from "./screens.mjs";
+
+// From a major home and a minor one, these have the ways back that go furthest in each direction.
+// End credits comes round to the same chord, and brings up the longest notice.
+const farWalks = ["C", "Cm"].flatMap((home) =>
+  ["RPRP", "RLRL"].map((flips) => `${home}-${flips}${"RL".repeat(12)}`),
+);
+
+// This runs in the page. It gives a selector for the namesakes of each singer.
+function namesakes() {
+  const noteOf = (it) => [...it.classList].find((name) => name.startsWith("note-"));
+  return [...document.querySelectorAll(".window.singing")].map((it) => `.glowing.${noteOf(it)}`);
+}
+
+// This runs in the page. It gives a selector for each part of the way home.
+function partsOfTheWayHome() {
+  const signs = [...document.querySelectorAll(".waypoint")];
+  const places = signs.map((it) => `[transform="${it.getAttribute("transform")}"]`);
+  return [".way-home", ...places.map((at) => `.waypoint${at}`), `.home-mark${places.at(-1)}`];
+}
+
+// This runs in the page. It says whether there are bricks and a triangle to tap in each corner.
+function isStageFull() {
+  const { left, right, top, bottom } = document.querySelector(".stage").getBoundingClientRect();
+  const corners = [left + 1, right - 2].flatMap((x) => [[x, top + 1], [x, bottom - 2]]);
+  return corners.every(([x, y]) => {
+    const found = document.elementsFromPoint(x, y);
+    const has = (part) => found.some((it) => it.matches(part));
+    return has(".tile *") && has("[fill='url(#bricks)']");
+  });
+}
+
+// This runs in the page, which measures its stage at the first frame and has drawn by the second.
+async function twoFrames() {
+  for (let i = 0; i < 2; i++) await new Promise(requestAnimationFrame);
+}
+
+async function findFaults(tab, link) {
+  await holdStill(tab);
+  // The last flip is played by hand, for the sake of its long subtitle.
+  await tab.run((code) => void (location.hash = code), link.slice(0, -1));
+  await tab.run(twoFrames);
+  for (const key of ["w", "l"]) await tab.run((it) => give(it), key);
+  assert.match(await tab.run(() => document.querySelector(".notice").textContent), /End credits/);
+
+  const faults = [];
+  for (const [width, height] of screens) {
+    await resize(tab, width, height);
+    await tab.run(twoFrames);
+    const report = (fault) => faults.push(`at ${width}x${height}, wide on ${link}, ${fault}`);
+    if ((await tab.run(countClear, ".window.singing")) !== 3) report("a singer is hidden");
+    for (const part of [...(await tab.run(namesakes)), ...(await tab.run(partsOfTheWayHome))]) {
+      if ((await tab.run(countClear, part)) === 0) report(`no ${part} is in view`);
+    }
+    if (!(await tab.run(isStageFull))) report("the wall doesn't fill the stage");
+  }
+  return faults;
+}
+
+await withChromium(async (inNewTab) => {
+  const faults = [];
+  for (const link of farWalks) faults.push(...(await inNewTab((tab) => findFaults(tab, link))));
+  assert.equal(faults.length, 0, faults.join("\n"));
+});
+console.log("The wide shot has the singers, their namesakes and the way home on every screen.");
