@@ -45,7 +45,7 @@ view Page() {
           aria-pressed={camera.is_wide}
           data-tip="Wide shot"
           data-tip-keys="W"
-          on.click={camera.toggle_wide()}
+          on.click={commands.run(:wide_shot)}
         >
           <Icon name={if camera.is_wide { icons.zoom_in } else { icons.zoom_out }}/>
         </button>

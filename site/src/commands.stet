@@ -7,7 +7,9 @@ import ./picture/camera
 import ./player
 import ./rules/chord { Flip }
 import ./rules/note { Note }
+import ./rules/performance { Performance }
 import ./rules/wall { Edge }
+import ./sound/speaker { Speaker }
 
 pub type Action =
   | flip(Flip)
@@ -50,6 +52,11 @@ fn knock_on(rung: Note) -> Command<Action> {
 pub const all = listed + List.filled_by(12, rung => knock_on(rung))
 
 pub fn run(chosen: Action) {
+  // Only a cue changes the walk or the voices, and switching the view gives none.
+  claim if chosen is :wide_shot {
+    Performance.apply never called and Speaker.chime never called
+  }
+
   match chosen {
     :flip(flip) => player.flip(flip)
     :flip_over(edge) => player.flip(wall.flip_over(player.lit?.quality else :major, edge))

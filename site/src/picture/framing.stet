@@ -1,4 +1,7 @@
 // What the wide shot takes in. It's centered on the light, and doesn't zoom as the walk goes on.
+import ../rules/walk { Walk, no_path_is_shorter }
+import ../rules/wall { Apartment, Triangle }
+import ../rules/way_home
 import ./geometry { Point }
 
 // How far the shot reaches from the light, each way. The tall frame takes in the namesakes that are
@@ -27,4 +30,63 @@ pub fn Stage.reach(self) -> Point {
 fn Stage.half_on_wall(self, pixels: Int) -> Int {
   framed = @frame().reach
   max((pixels * framed.x).ceil_div(@width), (pixels * framed.y).ceil_div(@room))
+}
+
+// Whether something that goes this far each way from its place is all inside the frame.
+spec fn Frame.holds(self, lit: Triangle, place: Point, across: Int, down: Int) -> Bool {
+  light = geometry.center_of(lit)
+  max(place.x - light.x, light.x - place.x) + across <= @reach.x
+    and max(place.y - light.y, light.y - place.y) + down <= @reach.y
+}
+
+// The columns and floors from a singer to the namesake that's across the light from them.
+spec fn Frame.step_to_namesake(self, lit: Triangle, singer: Apartment) -> (Int, Int) {
+  is_low = singer.floor == lit.root.floor - Int(lit.quality == :minor)
+  match self {
+    :tall => if is_low { (0, 3) } else { (0, -3) }
+    :flat => if singer.column + singer.floor > lit.root.column + lit.root.floor {
+      (-4, 1)
+    } else {
+      (4, -1)
+    }
+  }
+}
+
+// A window goes 29 to each side of its place, and 43 above and below.
+pub proof fn a_singer_and_a_namesake_are_framed(
+  frame: Frame,
+  lit: Triangle,
+  singer: Apartment,
+  other: Apartment,
+) {
+  require lit.corners().has(singer)
+  require (other.column - singer.column, other.floor - singer.floor)
+    == frame.step_to_namesake(lit, singer)
+  claim other.note() == singer.note()
+  claim not lit.corners().has(other)
+  claim frame.holds(lit, geometry.place_of(singer), 29, 43)
+  claim frame.holds(lit, geometry.place_of(other), 29, 43)
+}
+
+// A house, which is the largest sign, goes 27 each way.
+pub proof fn the_way_home_is_framed(frame: Frame, walk: Walk, step: Int) {
+  spec way = walk.walk_home()
+
+  require 0 <= step < way.triangles.size
+
+  claim frame.holds(walk.here(), geometry.center_of(way.triangles[step]), 27, 27)
+
+  no_path_is_shorter(way, step)
+  if step == 5 {
+    prove way.triangles[1] == walk.here().flipped(:parallel)
+    prove wall.lines_apart(way.triangles[1], way.triangles[3]) <= 2
+    prove wall.lines_apart(way.triangles[1], way.triangles[5]) <= 4
+    proof the_furthest_chord_is_framed(frame, walk.here(), way.triangles[5])
+  }
+}
+
+proof fn the_furthest_chord_is_framed(frame: Frame, lit: Triangle, home: Triangle) {
+  require way_home.distance(lit.chord(), home.chord()) == 5
+  require wall.lines_apart(lit.flipped(:parallel), home) <= 4
+  claim frame.holds(lit, geometry.center_of(home), 27, 27)
 }

@@ -32,7 +32,12 @@ fn middle(points: [Point]) -> Point {
   Point { x: points.sum(it => it.x) / points.size, y: points.sum(it => it.y) / points.size }
 }
 
-pub fn center_of(triangle: Triangle) -> Point { middle(corners_of(triangle)) }
+pub fn center_of(triangle: Triangle) -> Point {
+  claim result.x == place_of(triangle.root).x + 78
+  claim result.y == place_of(triangle.root).y + if triangle.quality == :major { -45 } else { 45 }
+
+  middle(corners_of(triangle))
+}
 
 // The middle of the edge that a flip turns the triangle over.
 pub fn hinge_of(triangle: Triangle, flip: Flip) -> Point {

@@ -42,6 +42,9 @@ pub spec fn destination(from: Chord, flips: [Flip]) -> Chord {
 pub fn find(from: Chord, home: Chord) -> List<Flip> {
   claim destination(from, result) == home
   claim result.size == distance(from, home)
+
+  // Some other ways of five flips would leave the wide shot's flat frame.
+  claim if result.size == 5 { result[0] == :parallel }
   decreases distance(from, home)
 
   if from == home { return [] }
