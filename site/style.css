@@ -47,7 +47,7 @@ main {
   height: 100dvh;
 }
 
-.stage { grid-area: stage; position: relative; overflow: hidden }
+.stage { grid-area: stage; position: relative; overflow: hidden; container-type: size }
 
 /*
  * The rows are for the controls, the wide shot's frame and the subtitles. The last has room for a
@@ -55,7 +55,7 @@ main {
  */
 .stage.wide-shot {
   display: grid;
-  grid-template: var(--head, 3.6rem) minmax(6rem, 1fr) minmax(var(--foot, 7.7rem), auto) / minmax(10rem, 1fr);
+  grid-template: auto minmax(6rem, 1fr) minmax(var(--foot, 7.7rem), auto) / minmax(8rem, 1fr);
 }
 
 /* The wall fades into the dark at its edges. */
@@ -69,16 +69,30 @@ main {
 
 .stage-controls {
   position: absolute;
-  inset: 0.75rem 0.75rem auto auto;
+  inset: 0 0 auto auto;
   z-index: 1;
   display: flex;
   gap: 0.3rem;
+  margin: 0.75rem 0.75rem 0 0;
   padding: 0.3rem;
   border-radius: 0.8rem;
   background: #0b0a1ce6;
 }
 
+.wide-shot .stage-controls { position: relative; place-self: start end }
 .shot[aria-pressed="true"] { background: var(--gold); color: var(--night) }
+
+/* A narrow stage squeezes its controls, and the smallest has no room to enlarge them for a finger. */
+@container (width < 23.5rem) {
+  .stage-controls .segmented button { padding-inline: 0.3rem }
+}
+
+@container (width < 21rem) or (height < 18rem) {
+  .stage-controls { gap: 0.15rem; margin: 0.3rem 0.3rem 0 0; padding: 0.2rem }
+  .stage-controls button { min-width: 0; min-height: 0 }
+  .stage-controls .segmented button { height: 1.625rem }
+  .stage-controls .icon { width: 2rem; height: 2rem }
+}
 
 /* Messages lie over the head of the panel, so that they hide nothing on the wall. */
 .toasts { --toasts-inset: -0.4rem 0.7rem auto auto }
@@ -102,15 +116,15 @@ h2 {
 /* On a phone the wall stays in view while the controls scroll under it. */
 @media (width < 50rem) and (orientation: portrait) {
   main { display: block; height: auto }
-  .stage { position: sticky; top: 0; z-index: 2; height: 56svh; background: var(--night); --head: 2.9rem }
-  .stage-controls { inset: 0.3rem 0.3rem auto auto; padding: 0.2rem }
+  .stage { position: sticky; top: 0; z-index: 2; height: 56svh; background: var(--night) }
+  .stage-controls { margin: 0.3rem 0.3rem 0 0; padding: 0.2rem }
   .toasts { --toasts-inset: calc(56svh - 0.5rem) auto auto 1rem }
   html { scroll-padding-top: 58svh }
 }
 
 @media (height < 30rem) {
-  .stage { --head: 2.2rem; --foot: 4.4rem }
-  .stage-controls { inset: 0 0 auto auto; scale: 0.8; transform-origin: top right }
+  .stage { --foot: 4.4rem }
+  .stage-controls { margin: 0 0 -0.4rem; scale: 0.8; transform-origin: top right }
 }
 
 @media (prefers-reduced-motion: reduce) {

@@ -11,18 +11,18 @@ const corners = ["p r", "r p", "p l", "l p"].map((motif) => `p ${`${motif} `.rep
 const walks = ["p", ...corners, ...corners.map((keys) => keys + keys[2])];
 
 // Namesakes are three floors apart, and only a laptop's screen has room for that.
-const hasRoomForNamesakes = (width, height) => width >= 1200 && width >= 1.25 * height;
+const hasRoomForNamesakes = ({ width, height }) => width >= 1200 && width >= 1.25 * height;
 
 async function findFaults(tab, walk) {
   await holdStill(tab);
   for (const key of walk.trim().split(" ")) await tab.run((it) => give(it), key);
 
   const faults = [];
-  for (const [width, height] of screens) {
-    await resize(tab, width, height);
-    const report = (fault) => faults.push(`at ${width}x${height}, after ${walk.trim()}, ${fault}`);
+  for (const screen of screens) {
+    await resize(tab, screen);
+    const report = (fault) => faults.push(`at ${screen.name}, after ${walk.trim()}, ${fault}`);
     if ((await tab.run(countClear, ".window.singing")) !== 3) report("a singer is hidden");
-    if (hasRoomForNamesakes(width, height) && (await tab.run(countClear, ".window.glowing")) === 0) {
+    if (hasRoomForNamesakes(screen) && (await tab.run(countClear, ".window.glowing")) === 0) {
       report("no namesake is in view");
     }
   }
@@ -61,10 +61,10 @@ async function findFaultsOfMessages(tab) {
   await tab.run(pileUpMessages);
 
   const faults = [];
-  for (const [width, height] of screens) {
-    await resize(tab, width, height);
-    const report = (fault) => faults.push(`at ${width}x${height}, with messages up, ${fault}`);
-    for (const scroll of [height, 0]) {
+  for (const screen of screens) {
+    await resize(tab, screen);
+    const report = (fault) => faults.push(`at ${screen.name}, with messages up, ${fault}`);
+    for (const scroll of [screen.height, 0]) {
       await tab.run((top) => scrollTo(0, top), scroll);
       const missed = await tab.run(buttonsOutOfReach);
       if (missed.length > 0) report(`these can't be tapped: ${missed.join(", ")}`);

@@ -1,12 +1,21 @@
 // The screens that the page has to fit, for fit.mjs and wide.mjs.
 
 // Phones and tablets both ways up, windows on half a screen, laptops and monitors.
-export const screens = `320x568 390x700 390x844 640x360 667x375 740x360 844x390 600x900 768x1024
-  800x1280 834x1194 1024x1366 1080x1800 800x600 900x660 1024x700 1194x834 960x1000 1200x590
-  1200x680 1280x630 1280x720 1280x800 1366x650 1366x768 1440x790 1600x1200 1920x940 2560x1300
-  3440x1300`
-  .split(/\s+/)
-  .map((screen) => screen.split("x").map(Number));
+const sizes = `320x568 390x700 390x844 640x360 667x375 740x360 844x390 600x900 768x1024 800x1280
+  834x1194 1024x1366 1080x1800 800x600 900x660 1024x700 1194x834 960x1000 1200x590 1200x680
+  1280x630 1280x720 1280x800 1366x650 1366x768 1440x790 1600x1200 1920x940 2560x1300 3440x1300
+  640x500`;
+
+// The buttons are larger on a touch screen.
+const touchSizes = "320x568 360x700 390x844 640x360 740x360 844x390 800x1280 1194x834";
+
+const parse = (list, isTouch) =>
+  list.split(/\s+/).map((size) => {
+    const [width, height] = size.split("x").map(Number);
+    return { width, height, isTouch, name: isTouch ? `${size} by touch` : size };
+  });
+
+export const screens = [...parse(sizes, false), ...parse(touchSizes, true)];
 
 // This runs in the page. It counts the things that are neither cut off nor covered.
 export function countClear(selector) {
@@ -26,7 +35,8 @@ export async function holdStill(tab) {
   await tab.send("Emulation.setEmulatedMedia", { features: [stillness] });
 }
 
-export function resize(tab, width, height) {
-  const screen = { width, height, deviceScaleFactor: 1, mobile: false };
-  return tab.send("Emulation.setDeviceMetricsOverride", screen);
+export async function resize(tab, { width, height, isTouch }) {
+  const metrics = { width, height, deviceScaleFactor: 1, mobile: false };
+  await tab.send("Emulation.setDeviceMetricsOverride", metrics);
+  await tab.send("Emulation.setTouchEmulationEnabled", { enabled: isTouch });
 }

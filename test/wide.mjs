@@ -23,6 +23,13 @@ function partsOfTheWayHome() {
   return [".way-home", ...places.map((at) => `.waypoint${at}`), `.home-mark${places.at(-1)}`];
 }
 
+// This runs in the page. The frame is proved to hold what any other walk needs.
+function isFrameClear() {
+  const boxOf = (it) => document.querySelector(it).getBoundingClientRect();
+  const { top, bottom } = boxOf(".facade");
+  return boxOf(".stage-controls").bottom <= top && bottom <= boxOf(".notice").top;
+}
+
 // This runs in the page. It says whether there are bricks and a triangle to tap in each corner.
 function isStageFull() {
   const { left, right, top, bottom } = document.querySelector(".stage").getBoundingClientRect();
@@ -48,14 +55,15 @@ async function findFaults(tab, link) {
   assert.match(await tab.run(() => document.querySelector(".notice").textContent), /End credits/);
 
   const faults = [];
-  for (const [width, height] of screens) {
-    await resize(tab, width, height);
+  for (const screen of screens) {
+    await resize(tab, screen);
     await tab.run(twoFrames);
-    const report = (fault) => faults.push(`at ${width}x${height}, wide on ${link}, ${fault}`);
+    const report = (fault) => faults.push(`at ${screen.name}, wide on ${link}, ${fault}`);
     if ((await tab.run(countClear, ".window.singing")) !== 3) report("a singer is hidden");
     for (const part of [...(await tab.run(namesakes)), ...(await tab.run(partsOfTheWayHome))]) {
       if ((await tab.run(countClear, part)) === 0) report(`no ${part} is in view`);
     }
+    if (!(await tab.run(isFrameClear))) report("the controls or the subtitles reach the frame");
     if (!(await tab.run(isStageFull))) report("the wall doesn't fill the stage");
   }
   return faults;

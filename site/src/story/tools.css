@@ -6,3 +6,8 @@
   button { padding-inline: 0.3rem }
   .replay { min-width: 4.6rem }
 }
+
+/* On a small phone on its side, a second row of these would take room from the wall. */
+@media (width < 44rem) and (height < 30rem) {
+  button { padding-inline: 0.3rem }
+}
