@@ -1,4 +1,4 @@
-// What the wide shot takes in. It's centered on the light, and doesn't zoom as the walk goes on.
+// What the wide shot takes in. It's centered on the light, and is the same for every chord.
 import ../rules/walk { Walk, no_path_is_shorter }
 import ../rules/wall { Apartment, Triangle }
 import ../rules/way_home
@@ -42,13 +42,10 @@ spec fn Frame.holds(self, lit: Triangle, place: Point, across: Int, down: Int) -
 // The columns and floors from a singer to the namesake that's across the light from them.
 spec fn Frame.step_to_namesake(self, lit: Triangle, singer: Apartment) -> (Int, Int) {
   is_low = singer.floor == lit.root.floor - Int(lit.quality == :minor)
+  is_rightmost = singer.column == lit.root.column + 1 and singer.floor == lit.root.floor
   match self {
     :tall => if is_low { (0, 3) } else { (0, -3) }
-    :flat => if singer.column + singer.floor > lit.root.column + lit.root.floor {
-      (-4, 1)
-    } else {
-      (4, -1)
-    }
+    :flat => if is_rightmost { (-4, 1) } else { (4, -1) }
   }
 }
 
@@ -77,6 +74,8 @@ pub proof fn the_way_home_is_framed(frame: Frame, walk: Walk, step: Int) {
   claim frame.holds(walk.here(), geometry.center_of(way.triangles[step]), 27, 27)
 
   no_path_is_shorter(way, step)
+
+  // Any four flips stay inside. A way of five begins with P, and has only four more from there.
   if step == 5 {
     prove way.triangles[1] == walk.here().flipped(:parallel)
     prove wall.lines_apart(way.triangles[1], way.triangles[3]) <= 2
