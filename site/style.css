@@ -98,7 +98,7 @@ main {
 .toasts { --toasts-inset: -0.4rem 0.7rem auto auto }
 
 /* There they could hide the help's Close button. */
-:root:has(:modal) .toasts { --toasts-inset: auto 1rem 1rem auto }
+.toasts.over-help { --toasts-inset: auto 1rem 1rem auto }
 
 h1, h2, p { margin: 0 }
 

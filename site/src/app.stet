@@ -63,7 +63,7 @@ view Page() {
     <Panel/>
     <Reel/>
     if help.is_open { <Help/> }
-    <toasts.ToastList/>
+    <toasts.ToastList class.over-help={help.is_open}/>
     <tooltips.Tooltips/>
   </main>
 }
