@@ -1,10 +1,18 @@
 // A walk is a triangle that was lit, and all the flips since. Its start is step 0.
 import ./chord { Chord, Flip }
+import ./timing { Length, Tempo }
 import ./wall { Triangle }
 import ./way_home
 
-pub type Walk { pub readonly triangles: List<Triangle>, pub readonly flips: List<Flip> }
-  claim @triangles.size == @flips.size + 1
+pub type Walk {
+  pub readonly triangles: List<Triangle>,
+  pub readonly flips: List<Flip>,
+  // Each step is a frame of the film, and has a length.
+  pub readonly lengths: List<Length>,
+  pub readonly tempo: Tempo,
+}
+  claim @triangles.size == @flips.size + 1 and @lengths.size == @triangles.size
+  claim @lengths[0] != :passing and @lengths[@flips.size] != :passing
   // The light never jumps: each triangle is a flip of the one before.
   claim every i in 0..@flips.size { @triangles[i + 1] == @triangles[i].flipped(@flips[i]) }
   claim every i in 0..@flips.size { wall.lines_apart(@triangles[i], @triangles[i + 1]) == 1 }
@@ -13,9 +21,9 @@ pub type Walk { pub readonly triangles: List<Triangle>, pub readonly flips: List
   }
 
 pub fn Walk.new(start: Triangle) -> Walk {
-  claim result.triangles == [start]
+  claim result.triangles == [start] and result.lengths == [:one] and result.tempo == 60
 
-  Walk { triangles: [start], flips: [] }
+  Walk { triangles: [start], flips: [], lengths: [:one], tempo: timing.usual_tempo }
 }
 
 pub fn Walk.along(start: Triangle, flips: [Flip]) -> Walk {
@@ -30,10 +38,29 @@ pub fn Walk.along(start: Triangle, flips: [Flip]) -> Walk {
 
 pub fn Walk.flip(edit self, flip: Flip) {
   claim @flips == old @flips + [flip] and @start() == old @start()
+  claim @lengths == old @lengths + [:one] and @tempo == old @tempo
 
   @triangles.push(@here().flipped(flip))
   @flips.push(flip)
+  @lengths.push(:one)
 }
+
+pub fn Walk.allows(self, step: Int, length: Length) -> Bool {
+  if length == :passing { 0 < step < @flips.size } else { 0 <= step <= @flips.size }
+}
+
+// Returns false if there's no such frame, or it can't have that length.
+pub fn Walk.set_length(edit self, step: Int, length: Length) -> ignorable Bool {
+  claim result == old @allows(step, length)
+  claim @lengths == if result { (old @lengths).with_item_at(step, length) } else { old @lengths }
+  claim @triangles == old @triangles and @flips == old @flips and @tempo == old @tempo
+
+  if not @allows(step, length) { return false }
+  @lengths[step] = length
+  true
+}
+
+pub fn Walk.set_tempo(edit self, tempo: Tempo) { @tempo = tempo }
 
 pub fn Walk.start(self) -> Triangle { @triangles[0] }
 

@@ -20,3 +20,12 @@ test "a return is to the latest visit, and not the first" {
 test "the way home goes on round a loop when that's shorter than turning back" {
   expect walked("PLPL").way_home() == [:parallel, :leading_tone]
 }
+
+test "only a frame between the first and the last can be passing" {
+  var walk = walked("LP")
+  expect [-1, 0, 1, 2, 3].filter(step => walk.allows(step, :passing)) == [1]
+  expect [-1, 0, 1, 2, 3].filter(step => walk.allows(step, :eight)) == [0, 1, 2]
+  expect not walk.set_length(2, :passing) and walk == walked("LP")
+  walk.flip(:parallel)
+  expect walk.set_length(2, :passing) and walk.lengths == [:one, :one, :passing, :one]
+}
