@@ -3,7 +3,7 @@
 import ./picture/camera
 import ./rules/chord { Flip }
 import ./rules/note { Note }
-import ./rules/performance { Cue, Performance, Plan }
+import ./rules/performance { Cue, Performance }
 import ./rules/scenes { Scene }
 import ./rules/walk { Walk }
 import ./rules/wall { Triangle, c_major }
@@ -11,10 +11,17 @@ import ./sound/choir
 import ./sound/speaker { Ensemble, Speaker }
 import ./story/saving
 
-table pace_of(plan: Plan) -> Duration {
-  :walking_to(_) => 650ms
-  :scene(_)      => 1.2s
-  else           => 1s
+// How long the chord that's lit lasts, before the plan goes on.
+fn pace_of(performance: Performance) -> Duration {
+  // Each beat starts a new breath, so the end of one never cuts a replay short.
+  claim result < longest_breath
+
+  match performance.plan {
+    :walking_to(_) => 650ms
+    :scene(_) => 1.2s
+    :replay(whole) if performance.step() is some(step) => whole.lengths[step].duration(whole.tempo)
+    else => 1s
+  }
 }
 
 // A chord that's left alone ends after this long, so that the page doesn't drone on.
@@ -32,6 +39,7 @@ pub live planned = @show.planned
 pub live scene: Scene? = if @show.plan is :scene(playing) { playing } else { none }
 pub live lit = @show.lit()
 pub live last_move = @show.last_move
+pub live last_cut = @show.last_cut
 pub live is_replaying = @show.plan is :replay(_)
 pub live whole_walk = @show.whole_walk()
 pub live can_undo = @show.can_undo()
@@ -44,13 +52,16 @@ task find_the_walk { camera.look_at(@lit else c_major) }
 fn perform(cue: Cue) {
   // The choir is told of each change just once, so its voices are those that the rules work out.
   claim Performance.apply.calls.size == 1 and choir.change_voices.calls.size == 1
-  claim before choir.change_voices(from, to, _) {
-    last Performance.apply returned change and from == change.from and to == change.to
+  claim before choir.change_voices(from, to, is_cut, _) {
+    last Performance.apply returned change
+      and from == change.from
+      and to == change.to
+      and is_cut == change.is_cut
   }
 
   change = @show.apply(cue)
   camera.look_at(@lit else c_major)
-  choir.change_voices(change.from, change.to, @ensemble)
+  choir.change_voices(change.from, change.to, change.is_cut, @ensemble)
 }
 
 // Gives a cue that starts a new breath.
@@ -62,16 +73,20 @@ action sing(cue: Cue) {
   perform(:rest)
 }
 
-// Gives a cue that makes a plan, and beats time until that's over or has been called off.
-action conduct(cue: Cue) {
+// Gives a cue that makes a plan. A replay that carries on through it keeps its own time.
+fn conduct(cue: Cue) {
+  sing(cue)
+  if cue is :replay or not @is_replaying { keep_time() }
+}
+
+// Beats time until the plan is over, or has been called off.
+action keep_time() {
   restart if running
 
-  sing(cue)
-  pace = pace_of(@show.plan)
-  await sleep(pace)
-  while not @planned.is_empty() {
+  await sleep(pace_of(@show))
+  while @show.has_next_beat() {
     sing(:beat)
-    await sleep(pace)
+    await sleep(pace_of(@show))
   }
 
   perform(:stop)

@@ -1,5 +1,6 @@
 // The sentences that tell what has just happened.
 import ./chord { Chord }
+import ./piece { Cut }
 import ./scenes
 import ./walk { Move, Walk }
 
@@ -18,6 +19,28 @@ fn tell_handoff(move: Move) -> Text {
   direction = if handoff.semitones() > 0 { "up" } else { "down" }
   (from, to) = (before.spell(handoff.from), after.spell(handoff.to))
   "{kept} keep singing. {from} hands off to {to}, {size} {direction}."
+}
+
+// The letters of a longer cut would cover the singers on a phone.
+const most_letters = 24
+
+pub fn tell_cut(cut: Cut) -> Text {
+  named = if cut.flips.size > most_letters { most_letters / 2 } else { cut.flips.size }
+  var way = cut.flips[..named].map(flip => flip.letter).join(" ")
+  if named < cut.flips.size {
+    way.add(" and {(cut.flips.size - named).with_commas()} more")
+  }
+
+  "{cut.from.name()} to {cut.to.name()}, by {way}. {tell_kept(cut)}"
+}
+
+fn tell_kept(cut: Cut) -> Text {
+  match cut.to.notes().filter(sung => cut.from.has(sung)).map(sung => cut.to.spell(sung)) {
+    [a] => "{a} keeps singing."
+    [a, b] => "{a} and {b} keep singing."
+    [a, b, c] => "{a}, {b} and {c} keep singing."
+    else => "Every voice slides."
+  }
 }
 
 // This is none unless the walk has had its latest chord before.

@@ -19,3 +19,18 @@ expect return_notice(walked("PLRPLR"))
   == "Home again after 6 flips, at the same windows. That was “The vigil”."
 
 expect return_notice(walked("PLRR")) == "A♭ major again after 2 flips, at the same windows."
+
+fn cut_over(letters: Str) -> Text {
+  walk = walked(letters)
+  tell_cut(Cut { from: walk.home(), to: walk.here().chord(), flips: walk.flips })
+}
+
+expect cut_over("LP") == "C major to E major, by L P. E keeps singing."
+expect cut_over("PLP") == "C major to G♯ minor, by P L P. Every voice slides."
+expect cut_over("LLP") == "C major to C minor, by L L P. C and G keep singing."
+
+expect cut_over("RL".repeat(12))
+  == "C major to C major, by{" R L".repeat(12)}. C, E and G keep singing."
+
+expect cut_over("RL".repeat(12) + "P")
+  == "C major to C minor, by R L R L R L R L R L R L and 13 more. C and G keep singing."

@@ -2,6 +2,7 @@
 // They're one value, which changes only by a cue, so its claims hold whatever order cues come in.
 import extra/undo
 import ./chord { Chord, Flip }
+import ./piece { Cut }
 import ./scenes { Scene }
 import ./walk { Move, Walk, move_between }
 import ./wall { Triangle, c_major }
@@ -18,6 +19,8 @@ pub type Performance {
   pub readonly planned: List<Flip> = [],
   // The flip that brought the light here. After Undo, that isn't the last flip of the walk.
   pub readonly last_move: Move? = none,
+  // This is none unless a replay has just gone over some flips to get here.
+  pub readonly last_cut: Cut? = none,
   pub readonly is_muted: Bool = false,
   is_resting: Bool = true,
   history: undo.History<Walk?> = undo.History<Walk?>.new(),
@@ -43,6 +46,9 @@ pub fn Performance.new(take resumed: Walk?) -> Performance {
 
 pub fn Performance.lit(self) -> Triangle? { @current?.here() }
 
+// The frame that's lit.
+pub fn Performance.step(self) -> Int? { @current?.flips.size }
+
 // None is silence.
 pub fn Performance.sounding(self) -> Chord? {
   claim result is none or result == @current?.here().chord()
@@ -51,8 +57,8 @@ pub fn Performance.sounding(self) -> Chord? {
   if @is_resting or @is_muted { none } else { @lit()?.chord() }
 }
 
-// A `beat` plays the plan's next flip, and `stop` calls the plan off. The voices end at a `rest`,
-// and `sing` brings them back.
+// A `beat` plays the plan's next flip, or a replay's next frame, and `stop` calls the plan off. The
+// voices end at a `rest`, and `sing` brings them back.
 pub type Cue =
   | flip(Flip)
   | choose(Triangle)
@@ -70,7 +76,7 @@ pub type Cue =
   | toggle_mute
 
 // What was sounding before a cue, and what is after it.
-pub data SoundChange { from: Chord?, to: Chord? }
+pub data SoundChange { from: Chord?, to: Chord?, is_cut: Bool }
 
 pub fn Performance.apply(edit self, cue: Cue) -> SoundChange {
   claim result.from == old @sounding() and result.to == @sounding()
@@ -87,8 +93,8 @@ pub fn Performance.apply(edit self, cue: Cue) -> SoundChange {
     @plan is :idle and will_be(@current, @planned, walk, [flip])
   }
 
-  // The way that's taken is the one that was offered. Each beat plays one flip of a plan, and the
-  // cues that are only about sound leave it alone.
+  // The way that's taken is the one that was offered. Each beat plays one flip of it, and the cues
+  // that are only about sound leave it alone.
   claim if cue is :go_home and not old @ignores(cue) and old @current is some(walk) {
     @plan is :walking_home and will_be(@current, @planned, walk, walk.way_home())
   }
@@ -97,11 +103,18 @@ pub fn Performance.apply(edit self, cue: Cue) -> SoundChange {
     @plan == :walking_to(target) and will_be(@current, @planned, walk, walk.here().path_to(target))
   }
 
-  claim if cue is :beat and old @current is some(walk) and old @planned.size > 0 {
-    will_be(@current, @planned, walk, old @planned)
-      and @planned.size == old @planned.size - 1
-      and (@plan == old @plan or (old @plan is :replay(_) and @planned.is_empty()))
-      and (@is_muted or @sounding() is not none)
+  claim if cue is :beat and old @has_next_beat() {
+    @plan == old @plan and (@is_muted or @sounding() is not none)
+  }
+
+  claim if cue is :beat and @plan is not :replay(_) and old @current is some(walk) {
+    will_be(@current, @planned, walk, old @planned) and @planned.size == max(0, old @planned.size - 1)
+  }
+
+  // In a replay, each beat lights the next frame that's sung. If it goes over any, the voices slide.
+  claim if cue is :beat and old @plan is :replay(whole) and old @step() is some(step) {
+    @step() == (piece.next_step(whole, step) else step)
+      and result.is_cut == (@step() != step and @step() != step + 1)
   }
 
   claim if cue is :rest | :sing | :toggle_mute or old @ignores(cue) {
@@ -139,7 +152,8 @@ pub fn Performance.apply(edit self, cue: Cue) -> SoundChange {
   claim if @lit() == old @lit() { @last_move is none or @last_move == old @last_move }
   claim if @current == old @current { @last_move == old @last_move }
 
-  (from, origin, step) = (@sounding(), @lit(), @current?.flips.size)
+  (from, origin, step) = (@sounding(), @lit(), @step())
+  cut = if cue is :beat { @coming_cut() } else { none }
   match cue {
     :flip(flip) => @flip(flip)
     :choose(triangle) => @choose(triangle)
@@ -160,8 +174,10 @@ pub fn Performance.apply(edit self, cue: Cue) -> SoundChange {
     }
   }
 
-  if @lit() != origin or @current?.flips.size != step { @last_move = move_between(origin, @lit()) }
-  SoundChange { from, to: @sounding() }
+  has_moved = @lit() != origin or @step() != step
+  if has_moved { @last_move = move_between(origin, @lit()) }
+  if has_moved or cue is :beat | :replay | :open(_) | :undo { @last_cut = cut }
+  SoundChange { from, to: @sounding(), is_cut: cut is not none }
 }
 
 // A replay carries on when it's asked to go where the light already is.
@@ -206,12 +222,28 @@ fn Performance.change_to(edit self, take next: Walk?) {
   @is_resting = false
 }
 
+pub fn Performance.has_next_beat(self) -> Bool { not @planned.is_empty() }
+
+fn Performance.coming_cut(self) -> Cut? {
+  if @plan is :replay(whole) { piece.cut_after(whole, try @step()) } else { none }
+}
+
 fn Performance.beat(edit self) {
-  if @planned.is_empty() { return }
-  if @plan is not :replay(_) { @history.record(@current) }
-  if edit @current is some(walk) { walk.flip(@planned.remove(0)) }
-  if @plan is :replay(_) and @planned.is_empty() { @plan = :idle }
+  if not @has_next_beat() { return }
   @is_resting = false
+  if @plan is :replay(whole) and @step() is some(step) {
+    if piece.next_step(whole, step) is some(next) { @replay_from(whole, next) }
+    return
+  }
+
+  @history.record(@current)
+  if edit @current is some(walk) { walk.flip(@planned.remove(0)) }
+}
+
+fn Performance.replay_from(edit self, take whole: Walk, step: Int) {
+  @current = whole.up_to(step)
+  @planned = whole.flips[step..]
+  @plan = :replay(whole)
 }
 
 // Stops whatever the page is playing by itself. A replay skips to its end, so nothing is lost.
@@ -223,7 +255,7 @@ fn Performance.stop(edit self) {
 
 // The same, but the light stays where it is, and sings. Undo can bring back the rest of a replay.
 fn Performance.take_over(edit self) {
-  if @plan is :replay(whole) { @history.record(whole) }
+  if @plan is :replay(whole) and @current != whole { @history.record(whole) }
   @plan = :idle
   @planned = []
   @is_resting = false
@@ -272,11 +304,7 @@ fn Performance.play(edit self, scene: Scene) {
 fn Performance.replay(edit self) {
   @stop()
   @is_resting = false
-  whole = @current else return
-  if whole.flips.is_empty() { return }
-  @current = Walk(whole.start())
-  @planned = whole.flips
-  @plan = :replay(whole)
+  if @current is some(whole) { @replay_from(whole, 0) }
 }
 
 // A browser allows no sound before a click, so a walk from a link arrives in silence.

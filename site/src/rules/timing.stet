@@ -16,3 +16,7 @@ pub const fastest = 200
 pub type Tempo = Int where slowest <= it <= fastest, "The tempo is a whole number from 40 to 200."
 
 pub const usual_tempo: Tempo = 60
+
+pub fn Length.duration(self, tempo: Tempo) -> Duration { 1m * @beats / tempo }
+
+expect Length.one.duration(60) == 1s and Length.eight.duration(40) == 12s

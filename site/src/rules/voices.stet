@@ -35,15 +35,36 @@ pub fn changes(before: Chord?, after: Chord?) -> Changes {
   Changes { stopping: only_in(before, after), starting: only_in(after, before) }
 }
 
-pub proof fn a_flip_changes_one_voice(before: Chord, flip: Flip) {
+pub proof fn a_flip_changes_one_voice(before: Chord, flip: Flip, is_cut: Bool) {
   claim changes(before, before.flipped(flip)).stopping == [before.handoff(flip).from]
   claim changes(before, before.flipped(flip)).starting == [before.handoff(flip).to]
-  claim changes(before, before.flipped(flip)).slide() == before.handoff(flip).semitones()
+  claim changes(before, before.flipped(flip)).slides(is_cut) == [before.handoff(flip).semitones()]
 }
 
-// In a handoff, the new voice picks up the old one's pitch and slides by this many semitones.
-pub fn Changes.slide(self) -> Int {
-  if @stopping is [from] and @starting is [to] { note.interval(from, to) } else { 0 }
+// In a handoff or a cut, each voice that starts picks up the pitch of one that stops, and slides by
+// this many semitones. After any other jump, they start on their own notes.
+pub fn Changes.slides(self, is_cut: Bool) -> List<Int> {
+  claim result.size == @starting.size
+
+  if @stopping is [a] and @starting is [x] { return [note.interval(a, x)] }
+  if is_cut and @stopping is [a, b] and @starting is [x, y] { return slides_of_two(a, b, x, y) }
+  if is_cut and @stopping is [a, b, c] and @starting is [x, y, z] {
+    from_a = [note.interval(a, x)] + slides_of_two(b, c, y, z)
+    from_b = [note.interval(b, x)] + slides_of_two(a, c, y, z)
+    from_c = [note.interval(c, x)] + slides_of_two(a, b, y, z)
+    return shorter(shorter(from_a, from_b), from_c)
+  }
+
+  @starting.map(_ => 0)
+}
+
+// The shorter way for two voices on a and b to reach x and y.
+fn slides_of_two(a: Note, b: Note, x: Note, y: Note) -> List<Int> {
+  shorter([note.interval(a, x), note.interval(b, y)], [note.interval(b, x), note.interval(a, y)])
+}
+
+fn shorter(take one: List<Int>, take other: List<Int>) -> List<Int> {
+  if one.sum(it => it.abs()) <= other.sum(it => it.abs()) { one } else { other }
 }
 
 // `key` is a MIDI note number, where 60 is middle C.

@@ -62,6 +62,18 @@ pub fn Walk.set_length(edit self, step: Int, length: Length) -> ignorable Bool {
 
 pub fn Walk.set_tempo(edit self, tempo: Tempo) { @tempo = tempo }
 
+// The walk as far as this step. A walk can't end on a passing frame, so that gets one beat.
+pub fn Walk.up_to(self, step: Int) -> Walk {
+  require 0 <= step <= @flips.size
+  claim result.triangles == @triangles[..step + 1] and result.flips == @flips[..step]
+  claim result.lengths[..step] == @lengths[..step] and result.tempo == @tempo
+  claim result.lengths[step] == if @lengths[step] == :passing { :one } else { @lengths[step] }
+
+  var lengths: List<Length> = @lengths[..step + 1]
+  if lengths[step] == :passing { lengths[step] = :one }
+  Walk { triangles: @triangles[..step + 1], flips: @flips[..step], lengths, tempo: @tempo }
+}
+
 pub fn Walk.start(self) -> Triangle { @triangles[0] }
 
 pub fn Walk.here(self) -> Triangle {

@@ -10,7 +10,11 @@ pub view Subtitles() {
       if narration.return_notice(walk) is some(notice) {
         <p class="notice"><Icon name={icons.repeat}/>{notice}</p>
       }
-      <p class="subtitle">{narration.subtitle(walk.here().chord(), player.last_move)}</p>
+      if player.last_cut is some(cut) {
+        <p class="subtitle cut">{narration.tell_cut(cut)}</p>
+      } else {
+        <p class="subtitle">{narration.subtitle(walk.here().chord(), player.last_move)}</p>
+      }
     } else {
       <p class="subtitle">
         "Pick a chord between any three windows, or knock on a window to hear its note."

@@ -1,5 +1,5 @@
-import test_tabs { css, open_tab, wait }
-import ../helpers { SilentSpeaker, frames, open_and_play, play, singers, tile }
+import test_tabs { BrowserTab, css, open_tab, wait }
+import ../helpers { SilentSpeaker, chord_name, frames, open_and_play, play, singers, tile }
 import ../sound/speaker { Speaker }
 
 with test_tabs, Speaker = SilentSpeaker {}
@@ -126,4 +126,100 @@ test "when the lights go out far away, the camera comes back to the invitation" 
   expect tab.count(tile("0,0,major")) == 0
   play(tab, "n")
   expect tab.count(tile("0,0,major")) == 1
+}
+
+// Each voice that has started, with its slide, such as "8:1".
+fn voices_started() -> Text {
+  Speaker.start.calls.map(call => "{call.args.sung}:{call.args.slide}").join(" ")
+}
+
+fn voices_stopped() -> List<Int> { Speaker.stop.calls.map(call => Int(call.args.sung)) }
+
+fn replay_link(code: Str) -> BrowserTab {
+  tab = open_tab("/#{code}")
+  tab.click("Replay")
+  tab
+}
+
+test "a replay holds each frame for its length, and goes straight over a passing one" {
+  tab = replay_link("C-LP-402-120")
+  always(
+    () => chord_name(tab) != "E minor",
+    () => {
+      wait(1.99s)
+      expect singers(tab) == "C E G" and voices_started() == "0:0 4:0 7:0"
+      wait(20ms)
+    },
+  )
+
+  expect singers(tab) == "B E G♯/A♭"
+  expect voices_started() == "0:0 4:0 7:0 8:1 11:-1" and voices_stopped() == [0, 7]
+  expect tab.texts(css(".subtitle")) == ["C major to E major, by L P. E keeps singing."]
+  wait(980ms)
+  expect tab.is_visible("Stop")
+  wait(20ms)
+  expect tab.is_visible("Replay") and tab.texts(css(".tally")) == ["2 flips · 3 of 24 chords"]
+  wait(18.9s)
+  expect voices_stopped() == [0, 7]
+  wait(200ms)
+  expect voices_stopped() == [0, 7, 4, 8, 11]
+}
+
+test "between chords that share no note, all three voices slide" {
+  tab = replay_link("C-PLP-1001-60")
+  wait(1.1s)
+  expect voices_started() == "0:0 4:0 7:0 8:1 11:-1 3:-1" and voices_stopped() == [0, 4, 7]
+  expect tab.texts(css(".subtitle")) == ["C major to G♯ minor, by P L P. Every voice slides."]
+  play(tab, "r")
+  expect tab.texts(css(".subtitle"))
+    == ["B and D♯ keep singing. G♯ hands off to F♯, two semitones down."]
+}
+
+test "a cut that lands next door is still told as a cut" {
+  tab = replay_link("C-LLP-1001-60")
+  wait(1.1s)
+  expect tab.texts(css(".subtitle")) == ["C major to C minor, by L L P. C and G keep singing."]
+}
+
+test "an old link is replayed a flip a second" {
+  tab = replay_link("C-LP")
+  wait(0.99s)
+  expect voices_started() == "0:0 4:0 7:0"
+  wait(1s)
+  expect voices_started() == "0:0 4:0 7:0 11:-1"
+  expect tab.is_visible("E and G keep singing. C hands off to B, one semitone down.")
+  wait(20ms)
+  expect voices_started() == "0:0 4:0 7:0 11:-1 8:1"
+}
+
+test "the twenty-second limit doesn't cut a replay short" {
+  _ = replay_link("C-PP-808-40")
+  wait(24s)
+  expect voices_started() == "0:0 4:0 7:0" and voices_stopped().is_empty()
+}
+
+test "asking to go where the light already is doesn't stretch a long frame" {
+  tab = replay_link("C-LP-402-60")
+  wait(3s)
+  if each(true, false) { tab.press("h") } else { tab.click(tile("0,0,major")) }
+  wait(1.1s)
+  expect chord_name(tab) == "E major"
+}
+
+test "a flip during a replay's last frame is one step for Undo" {
+  tab = replay_link("C-LP-108-60")
+  wait(2s)
+  play(tab, "r backspace")
+  expect frames(tab) == "C L Em P E"
+  play(tab, "backspace")
+  expect frames(tab) == ""
+}
+
+test "a walk home sings every flip at its own pace, whatever the lengths and the tempo" {
+  tab = open_tab("/#C-LP-808-200")
+  play(tab, "h")
+  wait(0.99s)
+  expect chord_name(tab) == "E minor"
+  wait(20ms)
+  expect chord_name(tab) == "C major" and voices_started() == "4:0 7:0 11:0 0:1"
 }
