@@ -35,17 +35,18 @@ test "one Escape stops a replay while a link's notice has the focus" {
 }
 
 // Tab comes round to where it began in fewer presses than this.
-const most_stops = 26
+const most_stops = 27
 
 test "one Escape brings silence and leaves no tip, wherever the focus and the pointer are" {
   set_time_limit(120s)
   (stops, is_pointing) = (each(0..most_stops), each(false, true))
   tab = open_tab("/#C-PRPR")
-  expect tab.count(css("button, [tabindex='0']")) < most_stops
+  expect tab.count(css("button:not([tabindex='-1']), input, [tabindex='0']")) < most_stops
   tab.click(["End credits", "Replay", "Walk me home"][stops % 3])
   for _ in 0..stops { tab.press("tab") }
   if is_pointing and tab.count(css("main :focus")) == 1 {
-    tab.hover(css("main :focus"))
+    // The simulated browser can't point at the whole film, since that has buttons in it.
+    tab.hover(css("main :focus:not(.film), .film:focus li:last-child small"))
     tab.press("tab")
   }
 

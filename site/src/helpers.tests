@@ -1,5 +1,5 @@
 // Ways for the page tests to find things on the wall, and to read them back.
-import test_tabs { BrowserTab, css, open_tab }
+import test_tabs { BrowserTab, css, open_tab, role }
 import ./rules/note { Note }
 import ./sound/speaker { Ensemble, Speaker }
 
@@ -37,4 +37,15 @@ pub fn open_and_play(keys: Str) -> BrowserTab {
 }
 
 // The strip of film, such as "C P Cm".
-pub fn frames(tab: BrowserTab) -> Text { tab.texts(css(".film li")).join(" ") }
+pub fn frames(tab: BrowserTab) -> Text { tab.texts(css(".film :is(.earlier, small, .still)")).join(" ") }
+
+// The lengths that the strip shows, such as "4 beats, passing, 1 beat".
+pub fn lengths(tab: BrowserTab) -> Text { tab.texts(css(".length")).join(", ") }
+
+// The frame of this step, where the first is 0.
+pub fn frame_at(step: Int) -> Text { css("#frame-{step}") }
+
+pub fn give_length(tab: BrowserTab, step: Int, length: Str) {
+  tab.click(frame_at(step))
+  tab.click(role(:menuitemradio, length))
+}

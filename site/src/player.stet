@@ -5,6 +5,7 @@ import ./rules/chord { Flip }
 import ./rules/note { Note }
 import ./rules/performance { Cue, Performance }
 import ./rules/scenes { Scene }
+import ./rules/timing { Length, Tempo }
 import ./rules/walk { Walk }
 import ./rules/wall { Triangle, c_major }
 import ./sound/choir
@@ -125,6 +126,10 @@ pub fn lights_out() { sing(:lights_out) }
 pub fn take_back() { sing(:undo) }
 
 pub fn toggle_mute() { sing(:toggle_mute) }
+
+pub fn set_length(step: Int, length: Length) { perform(:set_length(step, length)) }
+
+pub fn set_tempo(tempo: Tempo) { perform(:set_tempo(tempo)) }
 
 pub fn change_ensemble(chosen: Ensemble) {
   perform(:rest)

@@ -4,6 +4,7 @@ import extra/undo
 import ./chord { Chord, Flip }
 import ./piece { Cut }
 import ./scenes { Scene }
+import ./timing { Length, Tempo }
 import ./walk { Move, Walk, move_between }
 import ./wall { Triangle, c_major }
 import ./way_home
@@ -74,6 +75,8 @@ pub type Cue =
   | rest
   | sing
   | toggle_mute
+  | set_length(step: Int, length: Length)
+  | set_tempo(Tempo)
 
 // What was sounding before a cue, and what is after it.
 pub data SoundChange { from: Chord?, to: Chord?, is_cut: Bool }
@@ -82,7 +85,7 @@ pub fn Performance.apply(edit self, cue: Cue) -> SoundChange {
   claim result.from == old @sounding() and result.to == @sounding()
 
   // Silence would keep the rule about voices too, so every cue but these has to be heard.
-  claim if cue is not :beat | :stop | :rest | :open(_) {
+  claim if cue is not :beat | :stop | :rest | :open(_) and not is_about_timing(cue) {
     @is_muted or @sounding() == @current?.here().chord()
   }
 
@@ -121,6 +124,39 @@ pub fn Performance.apply(edit self, cue: Cue) -> SoundChange {
     @current == old @current and @plan == old @plan and @planned == old @planned
   }
 
+  // Timing starts no sound, calls off nothing, and leaves the flips and the way home as they were.
+  claim if is_about_timing(cue) {
+    @sounding() == old @sounding()
+      and @current?.triangles == old @current?.triangles
+      and @whole_walk()?.triangles == old @whole_walk()?.triangles
+      and @whole_walk()?.flips == old @whole_walk()?.flips
+      and @planned == old @planned
+      and (@plan == old @plan or (@plan is :replay(_) and old @plan is :replay(_)))
+  }
+
+  claim if cue is :set_length(step, length) and old @whole_walk() is some(whole) {
+    @whole_walk()?.tempo == whole.tempo
+      and @whole_walk()?.lengths
+        == if whole.allows(step, length) { whole.lengths.with_item_at(step, length) } else { whole.lengths }
+  }
+
+  claim if cue is :set_tempo(tempo) and old @whole_walk() is some(whole) {
+    @whole_walk()?.tempo == tempo and @whole_walk()?.lengths == whole.lengths
+  }
+
+  claim if is_about_timing(cue) {
+    if @whole_walk() == old @whole_walk() { @history == old @history } else { @undone() == old @whole_walk() }
+  }
+
+  // A flip, a branch or a replay leaves the tempo and each frame's length as they were.
+  claim if cue is not :undo | :lights_out | :move_in | :open(_) and not is_about_timing(cue) {
+    if old @whole_walk() is some(whole) and old @step() is some(step) {
+      @whole_walk() is some(walk)
+        and walk.tempo == whole.tempo
+        and (walk.lengths == whole.lengths or walk.lengths == whole.lengths[..step + 1] + [:one])
+    }
+  }
+
   // A replay that's stopped loses none of the walk.
   claim if cue is :stop { @plan is :idle and @current == old @whole_walk() }
   claim if cue is :replay and old @whole_walk() is some(whole) {
@@ -154,6 +190,7 @@ pub fn Performance.apply(edit self, cue: Cue) -> SoundChange {
 
   (from, origin, step) = (@sounding(), @lit(), @step())
   cut = if cue is :beat { @coming_cut() } else { none }
+  passing_step = @passing_step()
   match cue {
     :flip(flip) => @flip(flip)
     :choose(triangle) => @choose(triangle)
@@ -172,6 +209,13 @@ pub fn Performance.apply(edit self, cue: Cue) -> SoundChange {
       @is_muted = not @is_muted
       @is_resting = false
     }
+    :set_length(frame, length) => @set_length(frame, length)
+    :set_tempo(tempo) => @set_tempo(tempo)
+  }
+
+  // Once a branch has gone on from the lit frame, that's no longer the last, and can be passing.
+  if cue is :flip(_) | :choose(_) | :go_home | :play(_) and passing_step is some(frame) {
+    if edit @current is some(walk) { walk.set_length(frame, :passing) }
   }
 
   has_moved = @lit() != origin or @step() != step
@@ -179,6 +223,8 @@ pub fn Performance.apply(edit self, cue: Cue) -> SoundChange {
   if has_moved or cue is :beat | :replay | :open(_) | :undo { @last_cut = cut }
   SoundChange { from, to: @sounding(), is_cut: cut is not none }
 }
+
+spec fn is_about_timing(cue: Cue) -> Bool { cue is :set_length(..) | :set_tempo(_) }
 
 // A replay carries on when it's asked to go where the light already is.
 spec fn Performance.ignores(self, cue: Cue) -> Bool {
@@ -223,6 +269,12 @@ fn Performance.change_to(edit self, take next: Walk?) {
 }
 
 pub fn Performance.has_next_beat(self) -> Bool { not @planned.is_empty() }
+
+// The lit frame, if it has been made passing while a replay was singing it.
+fn Performance.passing_step(self) -> Int? {
+  step = try @step()
+  if @plan is :replay(whole) and whole.lengths[step] == :passing { step } else { none }
+}
 
 fn Performance.coming_cut(self) -> Cut? {
   if @plan is :replay(whole) { piece.cut_after(whole, try @step()) } else { none }
@@ -330,4 +382,27 @@ fn Performance.undo(edit self) {
   @stop()
   @history.undo(edit @current)
   @is_resting = false
+}
+
+fn Performance.set_length(edit self, step: Int, length: Length) {
+  var revised = @whole_walk() else return
+  revised.set_length(step, length)
+  @retime(revised)
+}
+
+fn Performance.set_tempo(edit self, tempo: Tempo) {
+  var revised = @whole_walk() else return
+  revised.set_tempo(tempo)
+  @retime(revised)
+}
+
+// Gives the walk other lengths or another tempo, as a step that can be undone. Its plan goes on.
+fn Performance.retime(edit self, take revised: Walk) {
+  if revised == @whole_walk() { return }
+  @history.record(@whole_walk())
+  if @plan is :replay(_) and @step() is some(step) {
+    @replay_from(revised, step)
+  } else {
+    @current = revised
+  }
 }

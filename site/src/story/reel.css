@@ -26,24 +26,6 @@ small, .leader, .earlier { color: var(--faint-ink) }
 small { width: 1.4rem; font-weight: 700; text-align: center }
 .earlier { margin-right: 0.6rem }
 
-.still {
-  display: flex;
-  align-items: center;
-  justify-content: center;
-  gap: 0.3rem;
-  min-width: 3.4rem;
-  height: 2.4rem;
-  padding: 0 0.5rem;
-  border-radius: 4px;
-  background: color-mix(in oklab, var(--chord) 20%, var(--night));
-  color: var(--chord);
-  font: 1.1rem var(--font-heading);
-}
-
-.return-mark { display: flex; font-size: 0.7rem }
-.again .still { box-shadow: 0 0 0 2px var(--again) }
-li:last-child .still { background: var(--chord); color: var(--night) }
-
 @media (width < 40rem) {
   header { justify-content: space-between; padding-top: 0.6rem }
 }

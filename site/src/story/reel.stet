@@ -1,7 +1,8 @@
 // The walk as a strip of film, with a frame for each chord.
-import icons { Icon }
+import widgets/list_keys
 import ../player
 import ../rules/walk { Walk }
+import ./frame { Frame }
 import ./tools { Tools }
 
 // A walk can go on all night, so the strip has only its latest frames.
@@ -18,7 +19,7 @@ pub view Reel() {
       }
       <Tools/>
     </header>
-    // While the film has the focus, these two arrows scroll it and don't flip.
+    // These two arrows scroll the film or go from frame to frame, and don't flip.
     <div
       class="film"
       tabindex="0"
@@ -44,18 +45,31 @@ view Frames(walk: Walk) {
     for step in first..walk.triangles.size {
       sung = walk.chord_at(step)
       is_return = walk.last_heard(step) is not none
-      <li class="{sung.quality.name}" class.again={is_return}>
+      <li
+        class="{sung.quality.name}"
+        class.again={is_return}
+        on.keydown={move_focus(event, step, first, walk.triangles.size)}
+      >
         if step > 0 { <small>"{walk.flips[step - 1].letter} "</small> }
-        <span class="still">
-          if sung == walk.home() { <Icon name={icons.house}/> }
-          {sung.symbol()}
-          if is_return {
-            <span class="return-mark" role="img" aria-label="heard before">
-              <Icon name={icons.repeat}/>
-            </span>
-          }
-        </span>
+        <Frame
+          step={step}
+          sung={sung}
+          length={walk.lengths[step]}
+          can_pass={walk.allows(step, :passing)}
+          is_home={sung == walk.home()}
+          is_return={is_return}
+          is_lit={step == walk.flips.size}
+        />
       </li>
     }
   </ol>
+}
+
+// The strip has the frames from `first` up to `end`, and the focus is on the one at `step`.
+fn move_focus(event: KeyEvent, step: Int, first: Int, end: Int) {
+  if event.alt or event.meta { return }
+  move = list_keys.move_for(event.key, :row) else return
+  event.prevent_default()
+  next = list_keys.item_after(move, step - first, end - first, :stop, _ => true) else return
+  Window.focus("frame-{first + next}")
 }

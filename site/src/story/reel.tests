@@ -22,7 +22,7 @@ test "a return is announced once, and stays marked" {
   expect tab.attribute(css(".echo"), "d") == "M 0 -90 Q -18 -370 234 -495"
   play(tab, "r r r l")
   expect tab.count(css(".notice, .echo")) == 0
-  expect tab.texts(css(".film .again")) == ["L Am", "R C", "R Am", "R C"]
+  expect tab.texts(css(".film .again :is(small, .still)")).join(" ") == "L Am R C R Am R C"
   expect tab.count(css(".still > svg")) == 3  // Each frame of C major has a house.
   expect tab.texts(css(".station.again")).sorted() == ["Am", "Am", "C", "C"]
   expect tab.texts(css(".tally")) == ["11 flips · 8 of 24 chords"]
