@@ -28,7 +28,11 @@ var listener = shortcuts.Listener()
 
 // A held key counts once, or it would rattle between two chords.
 fn press(event: KeyEvent) {
-  chosen = @listener.press(event, commands.all) else return
+  // The only field is the tempo's, which has no use for letters, so they still play the wall.
+  is_letter = event.key.size == 1 and event.key.lower_ascii()[0] is 'a'..='z' | '?'
+  is_for_field = event.in_text_field and (event.ctrl or event.meta or not is_letter)
+  chosen =
+    @listener.press(KeyEvent { ..event, in_text_field: is_for_field }, commands.all) else return
   if not event.repeat { commands.run(chosen) }
 }
 

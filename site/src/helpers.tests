@@ -49,3 +49,8 @@ pub fn give_length(tab: BrowserTab, step: Int, length: Str) {
   tab.click(frame_at(step))
   tab.click(role(:menuitemradio, length))
 }
+
+pub fn give_tempo(tab: BrowserTab, tempo: Str) {
+  tab.type("Tempo", tempo)
+  tab.press("enter")
+}

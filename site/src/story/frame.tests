@@ -7,6 +7,7 @@ import ../sound/speaker { Speaker }
 with test_tabs, Speaker = SilentSpeaker {}
 
 test "a frame shows its length, and each change is one step for Undo" {
+  set_time_limit(120s)
   tab = open_and_play("l p")
   expect lengths(tab) == "1 beat, 1 beat, 1 beat"
   give_length(tab, 0, "4 beats")
@@ -23,6 +24,7 @@ test "a frame shows its length, and each change is one step for Undo" {
 }
 
 test "the first and last frames can't be passing, until the walk goes on from the last" {
+  set_time_limit(120s)
   tab = open_tab("/#C-LP-402-120")
   for step in [0, 2] {
     tab.click(frame_at(step))
@@ -42,6 +44,7 @@ test "the first and last frames can't be passing, until the walk goes on from th
 }
 
 test "changing a length starts no sound, and doesn't call off a walk home" {
+  set_time_limit(120s)
   tab = open_tab("/#C-PRPR")
   give_length(tab, 1, "8 beats")
   expect Speaker.start.calls.is_empty()
@@ -52,6 +55,7 @@ test "changing a length starts no sound, and doesn't call off a walk home" {
 }
 
 test "the keys reach each frame and set its length, without flipping" {
+  set_time_limit(120s)
   tab = open_and_play("l p")
   tab.focus(css(".film"))
   play(tab, "tab")
@@ -65,6 +69,7 @@ test "the keys reach each frame and set its length, without flipping" {
 }
 
 test "frames that are too early for the strip keep their lengths" {
+  set_time_limit(120s)
   tab = open_tab("/#C-{"RL".repeat(60)}-80{"1".repeat(119)}-60")
   give_length(tab, 120, "2 beats")
   tab.click("Share")

@@ -1,11 +1,19 @@
-.reel { grid-area: reel; min-width: 0; border-top: 1px solid #ffffff14; background: var(--night) }
+.reel {
+  grid-area: reel;
+  display: grid;
+  grid-template: "header scoring" "film film" / minmax(0, 1fr) auto;
+  min-width: 0;
+  border-top: 1px solid #ffffff14;
+  background: var(--night);
+}
 
-header { display: flex; flex-wrap: wrap; align-items: center; gap: 0 1rem; min-height: 2.6rem; padding: 0 1rem }
+header { grid-area: header; display: flex; flex-wrap: wrap; align-items: center; gap: 0 1rem; min-height: 2.6rem; padding: 0 1rem }
 .tally { font-size: 0.85rem }
 
 /* A reversed row stays scrolled to its far end, where the newest frame is. */
 .film {
   --sprockets: repeating-linear-gradient(90deg, #3a3456 0 7px, transparent 0 16px);
+  grid-area: film;
   display: flex;
   flex-direction: row-reverse;
   align-items: center;
@@ -25,6 +33,15 @@ li { display: flex; align-items: center; margin: 0 }
 small, .leader, .earlier { color: var(--faint-ink) }
 small { width: 1.4rem; font-weight: 700; text-align: center }
 .earlier { margin-right: 0.6rem }
+
+/* Another row of controls would take room from the wall, unless the page scrolls. */
+@media (width < 68rem) {
+  .reel { grid-template-areas: "header header" "film scoring" }
+}
+
+@media (width < 50rem) and (orientation: portrait) {
+  .reel { grid-template-areas: "header header" "scoring scoring" "film film" }
+}
 
 @media (width < 40rem) {
   header { justify-content: space-between; padding-top: 0.6rem }

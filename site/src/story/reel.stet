@@ -3,6 +3,7 @@ import widgets/list_keys
 import ../player
 import ../rules/walk { Walk }
 import ./frame { Frame }
+import ./scoring { Scoring }
 import ./tools { Tools }
 
 // A walk can go on all night, so the strip has only its latest frames.
@@ -19,6 +20,7 @@ pub view Reel() {
       }
       <Tools/>
     </header>
+    <Scoring/>
     // These two arrows scroll the film or go from frame to frame, and don't flip.
     <div
       class="film"

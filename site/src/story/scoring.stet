@@ -1,0 +1,46 @@
+// The controls that make the walk a piece of music.
+import icons { Icon }
+import ../player
+import ../rules/timing { Tempo }
+
+pub view Scoring() {
+  tempo = player.current?.tempo else timing.usual_tempo
+  is_dark = player.current is none
+
+  <div class="scoring">
+    <div class="tempo">
+      <label for="tempo">"Tempo"</label>
+      <button
+        class="ghost small icon"
+        aria-label="Slower"
+        disabled={is_dark or tempo == timing.slowest}
+        on.click={nudge_tempo(-1)}
+      >
+        <Icon name={icons.minus}/>
+      </button>
+      <input
+        id="tempo"
+        type="number"
+        inputmode="numeric"
+        min={timing.slowest}
+        max={timing.fastest}
+        disabled={is_dark}
+        value={tempo}
+        on.change={player.set_tempo(value)}
+      />
+      <button
+        class="ghost small icon"
+        aria-label="Faster"
+        disabled={is_dark or tempo == timing.fastest}
+        on.click={nudge_tempo(1)}
+      >
+        <Icon name={icons.plus}/>
+      </button>
+    </div>
+  </div>
+}
+
+fn nudge_tempo(by: Int) {
+  walk = player.current else return
+  if Tempo.of(walk.tempo + by) is some(tempo) { player.set_tempo(tempo) }
+}
