@@ -1,6 +1,6 @@
 // These tests use the real synthesizer and real layout.
-import test_tabs { becomes_true, css, open_blank_tab, open_tab, wait }
-import ./helpers { chord_name, open_and_play, play, tile }
+import test_tabs { BrowserTab, becomes_true, css, open_blank_tab, open_tab, wait }
+import ./helpers { chord_name, frame_at, open_and_play, play, tile }
 
 with test_tabs
 
@@ -102,4 +102,34 @@ test "a shared walk survives a reload in the middle of a chord" {
 test "clicking and typing at random breaks nothing" {
   set_time_limit(120s)
   open_and_play("p l").run_random_steps(40)
+}
+
+fn is_lit_frame_in_view(tab: BrowserTab) -> Bool {
+  (film, lit) = (tab.bounding_box(css(".film")), tab.bounding_box(css(".film [aria-current=true]")))
+  film.x <= lit.x and lit.x + lit.width <= film.x + film.width
+}
+
+test "the film follows a replay without scrolling the page, but not while it's being used" {
+  set_time_limit(120s)
+  tab = open_blank_tab()
+  tab.resize(390, 844)
+  tab.visit("/#C-{"PR".repeat(12)}")
+  tab.press("m")
+  tab.tap("Play it")
+  top = tab.bounding_box(css(".reel")).y
+  wait(0.5s)
+  for _ in 0..8 {
+    expect is_lit_frame_in_view(tab) and tab.bounding_box(css(".reel")).y == top
+    wait(1s)
+  }
+
+  tab.tap(frame_at(8))
+  left = tab.bounding_box(frame_at(8)).x
+  wait(6s)
+  expect tab.bounding_box(frame_at(8)).x == left
+  tab.tap("2 beats")
+  wait(4s)
+  expect is_lit_frame_in_view(tab)
+  tab.tap("Stop")
+  expect is_lit_frame_in_view(tab)
 }

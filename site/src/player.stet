@@ -20,7 +20,8 @@ fn pace_of(performance: Performance) -> Duration {
   match performance.plan {
     :walking_to(_) => 650ms
     :scene(_) => 1.2s
-    :replay(whole) if performance.step() is some(step) => whole.lengths[step].duration(whole.tempo)
+    :replay(whole) if performance.step() is some(frame) =>
+      whole.lengths[frame].duration(whole.tempo)
     else => 1s
   }
 }
@@ -39,6 +40,7 @@ pub live current = @show.current
 pub live planned = @show.planned
 pub live scene: Scene? = if @show.plan is :scene(playing) { playing } else { none }
 pub live lit = @show.lit()
+pub live step = @show.step()
 pub live last_move = @show.last_move
 pub live last_cut = @show.last_cut
 pub live is_replaying = @show.plan is :replay(_)
@@ -127,7 +129,7 @@ pub fn take_back() { sing(:undo) }
 
 pub fn toggle_mute() { sing(:toggle_mute) }
 
-pub fn set_length(step: Int, length: Length) { perform(:set_length(step, length)) }
+pub fn set_length(frame: Int, length: Length) { perform(:set_length(frame, length)) }
 
 pub fn set_tempo(tempo: Tempo) { perform(:set_tempo(tempo)) }
 

@@ -48,6 +48,9 @@ fn triads_in(tab: BrowserTab, selector: Str) -> List<List<Int>> {
   tab.texts(css(selector)).map(name => triad(note_named(name), 4 - Int(name.ends_with("m"))))
 }
 
+// The frames as far as the lit one. A replay has more to come.
+const so_far = "li:not(.to-come) .still"
+
 fn is_one_flip(from: [Int], to: [Int]) -> Bool {
   [gone] = from.filter(sung => not to.has(sung)) else return false
   [come] = to.filter(sung => not from.has(sung)) else return false
@@ -75,7 +78,7 @@ fn expect_every_rule(tab: BrowserTab) {
   shining = tab.texts(css(".window.singing, .window.glowing"))
   expect not tab.texts(css(".window.dark")).any(name => shining.has(name))
 
-  walked = triads_in(tab, ".still")
+  walked = triads_in(tab, so_far)
   expect singers == (walked.last() else [])
   home = walked.first() else return
   way = triads_in(tab, ".way span")
@@ -87,7 +90,7 @@ fn expect_every_rule(tab: BrowserTab) {
   heard = Set.of(walked).size
   flips = (walked.size - 1).with_noun("flip", "flips")
   expect tab.texts(css(".tally")) == ["{flips} · {heard} of 24 chords"]
-  expect tab.count(css(".film .again")) == walked.size - heard
+  expect tab.count(css(".film .again:not(.to-come)")) == walked.size - heard
 }
 
 type Step =
@@ -153,17 +156,17 @@ fn take_step(tab: BrowserTab, chosen: Step) {
 fn walk_home_as_offered(tab: BrowserTab, meanwhile: [Step]) {
   // A replay that's at home carries on, so the walk home begins from its end.
   if tab.is_visible("Stop") and tab.is_visible("You're home") {
-    heard = triads_in(tab, ".still")
+    heard = triads_in(tab, so_far)
     take_step(tab, :press("h"))
-    expect triads_in(tab, ".still") == heard
+    expect triads_in(tab, so_far) == heard
     tab.click("Stop")
   }
 
-  promised = triads_in(tab, ".still") + triads_in(tab, ".way span")
+  promised = triads_in(tab, so_far) + triads_in(tab, ".way span")
   take_step(tab, :press("h"))
   for aside in meanwhile { take_step(tab, aside) }
   take_step(tab, :pause(6s))
-  expect triads_in(tab, ".still") == promised
+  expect triads_in(tab, so_far) == promised
 }
 
 test "the rules hold whatever is playing, and whatever someone does in the middle of it" {

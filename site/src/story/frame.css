@@ -15,8 +15,10 @@
 
 .frame:hover { filter: brightness(1.2) }
 .frame.passing { border: 1px dashed color-mix(in oklab, var(--chord) 60%, var(--night)); background: none }
-.frame[aria-current="true"] { background: var(--chord); color: var(--night) }
+.frame[aria-current="true"] { background: var(--chord); color: var(--night); scroll-snap-align: center }
 :global(.again) .frame { box-shadow: 0 0 0 2px var(--again) }
+:global(.to-come) .frame { opacity: 0.7 }
+:global(.replaying) .frame[aria-current="true"] { filter: drop-shadow(0 0 0.4rem var(--chord)) }
 
 .still { display: flex; align-items: center; gap: 0.3rem; font: 1.1rem / 1.3rem var(--font-heading) }
 .return-mark { display: flex; font-size: 0.7rem }

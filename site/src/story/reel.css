@@ -27,12 +27,15 @@ header { grid-area: header; display: flex; flex-wrap: wrap; align-items: center;
     #04030c;
 }
 
+.following { scroll-snap-type: x mandatory }
+
 ol, .leader { margin: 0 auto 0 0; padding: 0 1rem }
 ol { display: flex; flex: none; list-style: none }
 li { display: flex; align-items: center; margin: 0 }
-small, .leader, .earlier { color: var(--faint-ink) }
+small, .leader, .earlier, .later { color: var(--faint-ink) }
 small { width: 1.4rem; font-weight: 700; text-align: center }
 .earlier { margin-right: 0.6rem }
+.later { margin-left: 0.6rem }
 
 /* Another row of controls would take room from the wall, unless the page scrolls. */
 @media (width < 68rem) {

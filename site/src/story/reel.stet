@@ -1,4 +1,5 @@
 // The walk as a strip of film, with a frame for each chord.
+import page
 import widgets/list_keys
 import ../player
 import ../rules/walk { Walk }
@@ -6,8 +7,27 @@ import ./frame { Frame }
 import ./scoring { Scoring }
 import ./tools { Tools }
 
-// A walk can go on all night, so the strip has only its latest frames.
+// A walk can go on all night, so the strip has only this many frames up to the lit one, and in a
+// replay this many after it.
 const most_frames = 100
+
+// The film follows a replay, except while this runs, so that it doesn't move under someone's hand.
+action browse() {
+  restart if running
+
+  if not player.is_replaying { return }
+  await sleep(3s)
+  while page.exists("[role=menu]") { await sleep(1s) }
+}
+
+// When a replay is over, the film goes back to its newest frame.
+task wind_on {
+  restart on player.is_replaying
+
+  if player.is_replaying or page.exists("[role=menu]") { return }
+  browse.stop()
+  Window.scroll("film", 0, 0)
+}
 
 pub view Reel() {
   <section class="reel">
@@ -23,15 +43,22 @@ pub view Reel() {
     <Scoring/>
     // These two arrows scroll the film or go from frame to frame, and don't flip.
     <div
+      id="film"
       class="film"
+      class.following={player.is_replaying and not browse.running}
       tabindex="0"
       role="group"
       aria-label="The chords so far"
-      on.keydown.left={event.stop_propagation()}
-      on.keydown.right={event.stop_propagation()}
+      on.keydown={
+        browse()
+        if event.key is "ArrowLeft" | "ArrowRight" { event.stop_propagation() }
+      }
+      on.pointerdown={browse()}
+      on.pointermove={browse()}
+      on.wheel={browse()}
     >
-      if player.current is some(walk) {
-        <Frames walk={walk}/>
+      if player.whole_walk is some(walk) and player.step is some(lit_step) {
+        <Frames walk={walk} lit_step={lit_step}/>
       } else {
         <p class="leader">"Each chord that you visit will leave a frame here."</p>
       }
@@ -39,18 +66,20 @@ pub view Reel() {
   </section>
 }
 
-view Frames(walk: Walk) {
-  first = max(0, walk.triangles.size - most_frames)
+view Frames(walk: Walk, lit_step: Int) {
+  first = max(0, lit_step + 1 - most_frames)
+  end = min(walk.triangles.size, lit_step + 1 + most_frames)
 
-  <ol>
+  <ol class.replaying={player.is_replaying}>
     if first > 0 { <li class="earlier">"{first.with_commas()} earlier"</li> }
-    for step in first..walk.triangles.size {
+    for step in first..end {
       sung = walk.chord_at(step)
       is_return = walk.last_heard(step) is not none
       <li
         class="{sung.quality.name}"
         class.again={is_return}
-        on.keydown={move_focus(event, step, first, walk.triangles.size)}
+        class.to-come={step > lit_step}
+        on.keydown={move_focus(event, step, first, end)}
       >
         if step > 0 { <small>"{walk.flips[step - 1].letter} "</small> }
         <Frame
@@ -60,9 +89,12 @@ view Frames(walk: Walk) {
           can_pass={walk.allows(step, :passing)}
           is_home={sung == walk.home()}
           is_return={is_return}
-          is_lit={step == walk.flips.size}
+          is_lit={step == lit_step}
         />
       </li>
+    }
+    if end < walk.triangles.size {
+      <li class="later">"{(walk.triangles.size - end).with_commas()} later"</li>
     }
   </ol>
 }

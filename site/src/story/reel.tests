@@ -1,4 +1,4 @@
-import test_tabs { css, open_tab }
+import test_tabs { css, open_tab, wait }
 import ../helpers { SilentSpeaker, frames, open_and_play, play }
 import ../sound/speaker { Speaker }
 
@@ -31,4 +31,21 @@ test "a return is announced once, and stays marked" {
 test "before the first chord, the film says what it's for" {
   tab = open_tab("/")
   expect tab.is_visible("Each chord that you visit will leave a frame here.")
+}
+
+test "during a replay the strip shows the frames to come, and marks the one being sung" {
+  tab = open_tab("/#C-LPR-1021-60")
+  tab.click("Replay")
+  expect tab.texts(css(".film [aria-current=true]")) == ["C 1 beat"]
+  expect tab.texts(css(".to-come")) == ["L Em passing", "P E 2 beats", "R C♯m 1 beat"]
+  wait(1.5s)
+  expect tab.texts(css(".film [aria-current=true]")) == ["E 2 beats"]
+  expect tab.texts(css(".to-come")) == ["R C♯m 1 beat"]
+}
+
+test "a long replay shows the next hundred frames, and counts the rest" {
+  set_time_limit(120s)
+  tab = open_tab("/#C-{"RL".repeat(120)}")
+  tab.click("Replay")
+  expect frames(tab) == "C" and tab.count(css(".to-come")) == 100 and tab.is_visible("140 later")
 }

@@ -82,3 +82,18 @@ test "in a replay, a new length or tempo counts from the next frame on" {
   wait(500ms)
   expect chord_name(tab) == "E major"
 }
+
+test "a branch keeps the tempo and the lengths, even of a frame that was made passing as it was sung" {
+  set_time_limit(120s)
+  tab = open_tab("/#C-LPR-2418-120")
+  tab.click("Replay")
+  wait(1.5s)
+  give_length(tab, 1, "passing")
+  expect chord_name(tab) == "E minor" and tab.is_visible("Stop")
+  play(tab, "r")
+  expect lengths(tab) == "2 beats, passing, 1 beat" and tab.value("Tempo") == "120"
+  play(tab, "backspace")
+  expect lengths(tab) == "2 beats, 1 beat"
+  play(tab, "backspace")
+  expect lengths(tab) == "2 beats, passing, 1 beat, 8 beats"
+}
