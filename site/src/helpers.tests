@@ -54,3 +54,10 @@ pub fn give_tempo(tab: BrowserTab, tempo: Str) {
   tab.type("Tempo", tempo)
   tab.press("enter")
 }
+
+// Each voice that has started, with its slide, such as "8:1".
+pub fn voices_started() -> Text {
+  Speaker.start.calls.map(call => "{call.args.sung}:{call.args.slide}").join(" ")
+}
+
+pub fn voices_stopped() -> List<Int> { Speaker.stop.calls.map(call => Int(call.args.sung)) }

@@ -47,6 +47,7 @@ pub live is_replaying = @show.plan is :replay(_)
 pub live whole_walk = @show.whole_walk()
 pub live can_undo = @show.can_undo()
 pub live is_muted = @show.is_muted
+pub live is_looping = @show.is_looping
 pub live is_singing = @show.sounding() is not none
 
 // After a reload, the walk may be far from where the camera starts.
@@ -132,6 +133,8 @@ pub fn toggle_mute() { sing(:toggle_mute) }
 pub fn set_length(frame: Int, length: Length) { perform(:set_length(frame, length)) }
 
 pub fn set_tempo(tempo: Tempo) { perform(:set_tempo(tempo)) }
+
+pub fn toggle_loop() { perform(:toggle_loop) }
 
 pub fn change_ensemble(chosen: Ensemble) {
   perform(:rest)

@@ -23,6 +23,7 @@ pub type Performance {
   // This is none unless a replay has just gone over some flips to get here.
   pub readonly last_cut: Cut? = none,
   pub readonly is_muted: Bool = false,
+  pub readonly is_looping: Bool = false,
   is_resting: Bool = true,
   history: undo.History<Walk?> = undo.History<Walk?>.new(),
 }
@@ -40,7 +41,7 @@ pub type Performance {
 
 // `resumed` is the walk that was under way before a reload.
 pub fn Performance.new(take resumed: Walk?) -> Performance {
-  claim result.sounding() is none and result.whole_walk() == resumed
+  claim result.sounding() is none and result.whole_walk() == resumed and not result.is_looping
 
   Performance { current: resumed }
 }
@@ -77,6 +78,7 @@ pub type Cue =
   | toggle_mute
   | set_length(step: Int, length: Length)
   | set_tempo(Tempo)
+  | toggle_loop
 
 // What was sounding before a cue, and what is after it.
 pub data SoundChange { from: Chord?, to: Chord?, is_cut: Bool }
@@ -91,6 +93,7 @@ pub fn Performance.apply(edit self, cue: Cue) -> SoundChange {
 
   claim if cue is :rest | :open(_) | :lights_out { @sounding() is none }
   claim (@is_muted != old @is_muted) == (cue is :toggle_mute)
+  claim (@is_looping != old @is_looping) == (cue is :toggle_loop)
 
   claim if cue is :flip(flip) and old @current is some(walk) {
     @plan is :idle and will_be(@current, @planned, walk, [flip])
@@ -116,11 +119,11 @@ pub fn Performance.apply(edit self, cue: Cue) -> SoundChange {
 
   // In a replay, each beat lights the next frame that's sung. If it goes over any, the voices slide.
   claim if cue is :beat and old @plan is :replay(whole) and old @step() is some(step) {
-    @step() == (piece.next_step(whole, step) else step)
-      and result.is_cut == (@step() != step and @step() != step + 1)
+    @step() == (piece.next_step(whole, step, @is_looping) else step)
+      and (result.is_cut or result.from == result.to or @step() == step + 1)
   }
 
-  claim if cue is :rest | :sing | :toggle_mute or old @ignores(cue) {
+  claim if cue is :rest | :sing | :toggle_mute | :toggle_loop or old @ignores(cue) {
     @current == old @current and @plan == old @plan and @planned == old @planned
   }
 
@@ -211,6 +214,7 @@ pub fn Performance.apply(edit self, cue: Cue) -> SoundChange {
     }
     :set_length(frame, length) => @set_length(frame, length)
     :set_tempo(tempo) => @set_tempo(tempo)
+    :toggle_loop => @is_looping = not @is_looping
   }
 
   // Once a branch has gone on from the lit frame, that's no longer the last, and can be passing.
@@ -224,7 +228,7 @@ pub fn Performance.apply(edit self, cue: Cue) -> SoundChange {
   SoundChange { from, to: @sounding(), is_cut: cut is not none }
 }
 
-spec fn is_about_timing(cue: Cue) -> Bool { cue is :set_length(..) | :set_tempo(_) }
+spec fn is_about_timing(cue: Cue) -> Bool { cue is :set_length(..) | :set_tempo(_) | :toggle_loop }
 
 // A replay carries on when it's asked to go where the light already is.
 spec fn Performance.ignores(self, cue: Cue) -> Bool {
@@ -268,7 +272,9 @@ fn Performance.change_to(edit self, take next: Walk?) {
   @is_resting = false
 }
 
-pub fn Performance.has_next_beat(self) -> Bool { not @planned.is_empty() }
+pub fn Performance.has_next_beat(self) -> Bool {
+  not @planned.is_empty() or (@plan is :replay(_) and @is_looping)
+}
 
 // The lit frame, if it has been made passing while a replay was singing it.
 fn Performance.passing_step(self) -> Int? {
@@ -277,14 +283,14 @@ fn Performance.passing_step(self) -> Int? {
 }
 
 fn Performance.coming_cut(self) -> Cut? {
-  if @plan is :replay(whole) { piece.cut_after(whole, try @step()) } else { none }
+  if @plan is :replay(whole) { piece.cut_after(whole, try @step(), @is_looping) } else { none }
 }
 
 fn Performance.beat(edit self) {
   if not @has_next_beat() { return }
   @is_resting = false
   if @plan is :replay(whole) and @step() is some(step) {
-    if piece.next_step(whole, step) is some(next) { @replay_from(whole, next) }
+    if piece.next_step(whole, step, @is_looping) is some(next) { @replay_from(whole, next) }
     return
   }
 

@@ -3,35 +3,51 @@ import ./chord { Chord, Flip }
 import ./walk { Walk }
 
 // This is the rule that the claims hold the code to.
-pub spec fn is_sung(walk: Walk, step: Int) -> Bool {
-  0 <= step < walk.lengths.size and walk.lengths[step] != :passing
+pub spec fn is_sung(walk: Walk, step: Int, is_looping: Bool) -> Bool {
+  0 <= step < walk.lengths.size
+    and walk.lengths[step] != :passing
+    and not (is_looping and 0 < step == walk.flips.size and walk.chord_at(step) == walk.chord_at(0))
+}
+
+pub spec fn is_silent(walk: Walk, from: Int, until: Int, is_looping: Bool) -> Bool {
+  every step in from..until { not is_sung(walk, step, is_looping) }
+}
+
+// A loop leaves out a last frame that has come home, so that home isn't held twice.
+fn frames_in_round(walk: Walk, is_looping: Bool) -> Int {
+  has_come_home = not walk.flips.is_empty() and walk.here().chord() == walk.home()
+  if is_looping and has_come_home { walk.flips.size } else { walk.lengths.size }
 }
 
 // The frame that's sung after this one, or none if the piece is over.
-pub fn next_step(walk: Walk, step: Int) -> Int? {
+pub fn next_step(walk: Walk, step: Int, is_looping: Bool) -> Int? {
   require 0 <= step <= walk.flips.size
-  claim match result {
-    some(next) => step < next and is_sung(walk, next) and is_silent(walk, step + 1, next)
-    none => is_silent(walk, step + 1, walk.lengths.size)
+  claim if result is some(next) { is_sung(walk, next, is_looping) }
+  claim if result is some(next) and next > step {
+    is_silent(walk, step + 1, next, is_looping)
+  } else {
+    is_silent(walk, step + 1, walk.lengths.size, is_looping)
+      and result == if is_looping { some(0) } else { none }
   }
 
-  for next in step + 1..walk.lengths.size {
+  for next in step + 1..frames_in_round(walk, is_looping) {
     if walk.lengths[next] != :passing { return next }
   }
 
-  none
-}
-
-pub spec fn is_silent(walk: Walk, from: Int, until: Int) -> Bool {
-  every step in from..until { not is_sung(walk, step) }
+  if is_looping { 0 } else { none }
 }
 
 // A change of chord that goes straight over some flips.
 pub data Cut { from: Chord, to: Chord, flips: List<Flip> }
 
-// This is none if the piece is over, or goes on by a single flip.
-pub fn cut_after(walk: Walk, step: Int) -> Cut? {
-  next = try next_step(walk, step)
+// This is none if the piece is over, goes on to the very next frame, or has no flips to go over.
+pub fn cut_after(walk: Walk, step: Int, is_looping: Bool) -> Cut? {
+  next = try next_step(walk, step, is_looping)
   if next == step + 1 { return none }
-  Cut { from: walk.chord_at(step), to: walk.chord_at(next), flips: walk.flips[step..next] }
+
+  // From a loop's end to its start, there's the rest of the walk and then the way home.
+  flips: List<Flip> =
+    if next > step { walk.flips[step..next] } else { walk.flips[step..] + walk.way_home() }
+  if flips.is_empty() { return none }
+  Cut { from: walk.chord_at(step), to: walk.chord_at(next), flips }
 }

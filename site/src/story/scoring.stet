@@ -37,6 +37,15 @@ pub view Scoring() {
         <Icon name={icons.plus}/>
       </button>
     </div>
+    <label>
+      <input
+        type="checkbox"
+        role="switch"
+        checked={player.is_looping}
+        on.change={player.toggle_loop()}
+      />
+      "Loop"
+    </label>
   </div>
 }
 

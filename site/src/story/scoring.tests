@@ -1,6 +1,7 @@
 import test_tabs { BrowserTab, css, open_tab, wait }
 import ../helpers {
   SilentSpeaker, chord_name, frames, give_length, give_tempo, lengths, open_and_play, play,
+  voices_started, voices_stopped,
 }
 import ../sound/speaker { Speaker }
 
@@ -96,4 +97,89 @@ test "a branch keeps the tempo and the lengths, even of a frame that was made pa
   expect lengths(tab) == "2 beats, 1 beat"
   play(tab, "backspace")
   expect lengths(tab) == "2 beats, passing, 1 beat, 8 beats"
+}
+
+fn loop_link(code: Str) -> BrowserTab {
+  tab = open_tab("/#{code}")
+  tab.click("Loop")
+  tab.click("Replay")
+  tab
+}
+
+// The chord that's lit now, and after each of the next seconds.
+fn chords_each_second(tab: BrowserTab, seconds: Int) -> Text {
+  var lit = List<Text>()
+  for _ in 0..seconds {
+    lit.push(tab.texts(css("[aria-current=true] .still")).join(""))
+    wait(1s)
+  }
+
+  lit.join(" ")
+}
+
+test "a loop goes round until one Escape, and doesn't hold home twice" {
+  set_time_limit(120s)
+  tab = loop_link("C-PLPLPL-1010101-60")
+  wait(0.5s)
+  expect chords_each_second(tab, 3) == "C A♭ E"
+  expect tab.texts(css(".subtitle")) == ["E major to C major, by P L. E keeps singing."]
+  expect voices_started() == "0:0 4:0 7:0 8:1 3:-1 4:1 11:-1 0:1 7:-1"
+  expect voices_stopped() == [4, 7, 0, 3, 8, 11]
+  expect chords_each_second(tab, 33) == ["C A♭ E"; 11].join(" ")
+  tab.press("escape")
+  wait(3s)
+  expect voices_stopped().size == Speaker.start.calls.size and tab.is_checked("Loop")
+  expect frames(tab) == "C P Cm L A♭ P G♯m L E P Em L C"
+}
+
+test "a loop takes a new length as it goes, and a flip branches off from it" {
+  set_time_limit(120s)
+  tab = loop_link("C-PLPLPL-1010101-60")
+  wait(1.5s)
+  give_length(tab, 4, "4 beats")
+  expect chords_each_second(tab, 6) == "A♭ E E E E C"
+  play(tab, "r")
+  wait(5s)
+  expect tab.is_visible("Replay") and frames(tab) == "C P Cm L A♭ R Fm"
+  expect lengths(tab) == "1 beat, passing, 1 beat, 1 beat"
+  play(tab, "backspace backspace")
+  expect lengths(tab) == "1 beat, passing, 1 beat, passing, 4 beats, passing, 1 beat"
+}
+
+test "a loop that ends away from home sings its last frame, and slides back over the way home" {
+  tab = loop_link("C-LP")
+  wait(0.5s)
+  expect chords_each_second(tab, 3) == "C Em E"
+  expect tab.texts(css(".subtitle")) == ["E major to C major, by P L. E keeps singing."]
+  expect voices_started().ends_with("0:1 7:-1")
+}
+
+test "a loop of one chord holds it without a break" {
+  tab = loop_link(each("C", "C-PP-808-40"))
+  wait(1m)
+  expect voices_started() == "0:0 4:0 7:0"
+    and voices_stopped().is_empty()
+    and tab.is_visible("Stop")
+}
+
+test "Loop counts from the next frame on, even during the last" {
+  tab = open_tab("/#C-L-14-60")
+  tab.click("Replay")
+  wait(3.5s)
+  tab.click("Loop")
+  expect chords_each_second(tab, 4) == "Em Em C Em"
+  tab.click("Loop")
+  expect chords_each_second(tab, 5) == "Em Em Em Em Em" and tab.is_visible("Replay")
+  tab.click("Loop")
+  expect chords_each_second(tab, 2) == "Em Em" and tab.is_visible("Replay")
+}
+
+test "Loop starts no sound, isn't a step for Undo or part of a link, and is off after a reload" {
+  tab = open_tab("/#C-LP")
+  tab.click("Loop")
+  expect Speaker.start.calls.is_empty() and tab.address() == "/#C-LP"
+  play(tab, "m backspace")
+  expect frames(tab) == "" and tab.is_checked("Loop")
+  tab.reload()
+  expect not tab.is_checked("Loop")
 }

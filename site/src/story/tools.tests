@@ -1,5 +1,8 @@
 import test_tabs { BrowserTab, css, open_tab, wait }
-import ../helpers { SilentSpeaker, chord_name, frames, open_and_play, play, singers, tile }
+import ../helpers {
+  SilentSpeaker, chord_name, frames, open_and_play, play, singers, tile, voices_started,
+  voices_stopped,
+}
 import ../sound/speaker { Speaker }
 
 with test_tabs, Speaker = SilentSpeaker {}
@@ -127,13 +130,6 @@ test "when the lights go out far away, the camera comes back to the invitation" 
   play(tab, "n")
   expect tab.count(tile("0,0,major")) == 1
 }
-
-// Each voice that has started, with its slide, such as "8:1".
-fn voices_started() -> Text {
-  Speaker.start.calls.map(call => "{call.args.sung}:{call.args.slide}").join(" ")
-}
-
-fn voices_stopped() -> List<Int> { Speaker.stop.calls.map(call => Int(call.args.sung)) }
 
 fn replay_link(code: Str) -> BrowserTab {
   tab = open_tab("/#{code}")
