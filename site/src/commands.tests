@@ -35,7 +35,7 @@ test "one Escape stops a replay while a link's notice has the focus" {
 }
 
 // Tab comes round to where it began in fewer presses than this.
-const most_stops = 31
+const most_stops = 32
 
 test "one Escape brings silence and leaves no tip, wherever the focus and the pointer are" {
   set_time_limit(120s)

@@ -1,5 +1,6 @@
 // Ways for the page tests to find things on the wall, and to read them back.
-import test_tabs { BrowserTab, css, open_tab, role }
+import test_tabs { BrowserTab, becomes_true, css, open_tab, role }
+import ./rules/helpers { MidiPiece, read_midi }
 import ./rules/note { Note }
 import ./sound/speaker { Ensemble, Speaker }
 
@@ -61,3 +62,13 @@ pub fn voices_started() -> Text {
 }
 
 pub fn voices_stopped() -> List<Int> { Speaker.stop.calls.map(call => Int(call.args.sung)) }
+
+// Presses Save MIDI, and reads the file.
+pub fn download_midi(tab: BrowserTab) -> MidiPiece {
+  saved_before = tab.downloads().size
+  tab.click("Save MIDI")
+  expect becomes_true(10s, () => tab.downloads().size == saved_before + 1)
+  file = tab.downloads()[saved_before]
+  expect file.name == "windows-in-harmony.mid"
+  read_midi(file.body)
+}

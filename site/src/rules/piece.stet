@@ -51,3 +51,22 @@ pub fn cut_after(walk: Walk, step: Int, is_looping: Bool) -> Cut? {
   if flips.is_empty() { return none }
   Cut { from: walk.chord_at(step), to: walk.chord_at(next), flips }
 }
+
+// A chord, and how long it's held.
+pub data Hold { chord: Chord, beats: Int }
+
+// What a replay sings, or one round of it.
+pub fn holds(walk: Walk, is_looping: Bool) -> List<Hold> {
+  claim result
+    == range_list(0, walk.lengths.size)
+      .filter(step => is_sung(walk, step, is_looping))
+      .map(step => Hold { chord: walk.triangles[step].chord(), beats: walk.lengths[step].beats })
+
+  var sung = List<Hold>()
+  for step in 0..frames_in_round(walk, is_looping) {
+    length = walk.lengths[step]
+    if length != :passing { sung.push(Hold { chord: walk.chord_at(step), beats: length.beats }) }
+  }
+
+  sung
+}

@@ -1,6 +1,7 @@
 // The controls that make the walk a piece of music.
 import icons { Icon }
 import ../player
+import ../rules/midi
 import ../rules/timing { Tempo }
 
 pub view Scoring() {
@@ -46,7 +47,21 @@ pub view Scoring() {
       />
       "Loop"
     </label>
+    <button
+      class="ghost small"
+      disabled={is_dark}
+      data-tip="Download what Replay would sing"
+      on.click={save_midi()}
+    >
+      <Icon name={icons.download}/>"Save MIDI"
+    </button>
   </div>
+}
+
+fn save_midi() {
+  walk = player.whole_walk else return
+  bytes = midi.encode(walk, player.is_looping)
+  Files.download(Files.from_bytes("windows-in-harmony.mid", "audio/midi", bytes))
 }
 
 fn nudge_tempo(by: Int) {

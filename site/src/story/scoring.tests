@@ -1,7 +1,8 @@
+import random
 import test_tabs { BrowserTab, css, open_tab, wait }
 import ../helpers {
   SilentSpeaker, chord_name, frames, give_length, give_tempo, lengths, open_and_play, play,
-  voices_started, voices_stopped,
+  download_midi, voices_started, voices_stopped,
 }
 import ../sound/speaker { Speaker }
 
@@ -61,6 +62,7 @@ test "the lengths and the tempo come back from a link, a reload and Undo" {
 
 fn expect_cut_from_c_to_e(tab: BrowserTab) {
   expect lengths(tab) == "4 beats, passing, 2 beats" and tab.value("Tempo") == "120"
+  expect download_midi(tab).summary() == "120 for 6: 55 0-4, 60 0-4, 64 0-6, 56 4-6, 59 4-6"
 }
 
 test "New walk and Make this home begin at 60, with one beat" {
@@ -182,4 +184,49 @@ test "Loop starts no sound, isn't a step for Undo or part of a link, and is off 
   expect frames(tab) == "" and tab.is_checked("Loop")
   tab.reload()
   expect not tab.is_checked("Loop")
+}
+
+test "Save MIDI gives one round of a loop, in the middle of it, and changes nothing" {
+  tab = loop_link("C-PLPLPL-1010101-60")
+  wait(1.5s)
+  started = voices_started()
+  expect download_midi(tab).summary()
+    == "60 for 3: 55 0-1, 60 0-2, 64 0-1, 56 1-3, 63 1-2, 59 2-3, 64 2-3"
+  expect voices_started() == started and chords_each_second(tab, 3) == "A♭ E C"
+  tab.click("Undo")
+  expect frames(tab) == "" and tab.is_disabled("Save MIDI")
+}
+
+// The notes that are being sung, from C up.
+fn notes_sounding() -> List<Int> {
+  (started, stopped) = (Speaker.start.calls.map(call => Int(call.args.sung)), voices_stopped())
+  List
+    .filled_by(12, sung => sung)
+    .filter(sung => started.count(it => it == sung) > stopped.count(it => it == sung))
+}
+
+test "at each beat of a random walk, Replay sings the notes that the file has" {
+  set_time_limit(120s)
+  (seed, is_looping) = (each(0..4), each(false, true))
+  var dice = random.new(seed)
+  way = List.filled_by(5, _ => ["P", "L", "R"][dice.below(3)])
+
+  // Half of the walks come home by the way that they went.
+  flips = way + if seed % 2 == 0 { way.reversed() } else { way }
+  digits = List.filled_by(flips.size - 1, _ => [0, 0, 0, 1, 2, 4, 8][dice.below(7)])
+  tempo = 40 + dice.below(161)
+  tab = open_tab("/#Eb-{flips.join("")}-2{digits.map(it => "{it}").join("")}4-{tempo}")
+  if is_looping { tab.click("Loop") }
+  file = download_midi(tab)
+  tab.click("Replay")
+  wait(30s / tempo)
+  for beat in 0..file.beats {
+    written = file.notes.filter(it => it.from <= beat < it.until)
+    expect notes_sounding() == written.map(it => it.key % 12).sorted() and tab.is_visible("Stop")
+    expect Speaker.start.calls.size == file.notes.count(it => it.from <= beat)
+    wait(1m / tempo)
+  }
+
+  expect tab.is_visible("Stop") == is_looping
+  if is_looping { expect chord_name(tab) == "E♭ major" }
 }
