@@ -13,7 +13,7 @@ pub const slowest = 40
 pub const fastest = 200
 
 // In beats a minute.
-pub type Tempo = Int where slowest <= it <= fastest, "The tempo is a whole number from 40 to 200."
+pub type Tempo = Int where slowest <= it <= fastest
 
 pub const usual_tempo: Tempo = 60
 

@@ -1,5 +1,6 @@
 // The controls that make the walk a piece of music.
 import icons { Icon }
+import widgets/toasts
 import ../player
 import ../rules/midi
 import ../rules/timing { Tempo }
@@ -26,8 +27,8 @@ pub view Scoring() {
         min={timing.slowest}
         max={timing.fastest}
         disabled={is_dark}
-        value={tempo}
-        on.change={player.set_tempo(value)}
+        value="{tempo}"
+        on.change={enter_tempo(value)}
       />
       <button
         class="ghost small icon"
@@ -48,7 +49,7 @@ pub view Scoring() {
       "Loop"
     </label>
     <button
-      class="ghost small"
+      class="ghost small save"
       disabled={is_dark}
       data-tip="Download what Replay would sing"
       on.click={save_midi()}
@@ -62,6 +63,18 @@ fn save_midi() {
   walk = player.whole_walk else return
   bytes = midi.encode(walk, player.is_looping)
   Files.download(Files.from_bytes("windows-in-harmony.mid", "audio/midi", bytes))
+}
+
+// If it's turned down, the field goes back to the walk's tempo.
+fn enter_tempo(typed: Str) {
+  if typed.to_int() is some(number) and Tempo.of(number) is some(tempo) {
+    return player.set_tempo(tempo)
+  }
+
+  toasts.show(
+    "The tempo is a whole number from {timing.slowest} to {timing.fastest}.",
+    kind: :warning,
+  )
 }
 
 fn nudge_tempo(by: Int) {

@@ -1,9 +1,10 @@
 import random
-import test_tabs { BrowserTab, css, open_tab, wait }
+import test_tabs { BrowserTab, becomes_true, css, open_blank_tab, open_tab, role, wait }
 import ../helpers {
-  SilentSpeaker, chord_name, frames, give_length, give_tempo, lengths, open_and_play, play,
-  download_midi, voices_started, voices_stopped,
+  SilentSpeaker, chord_name, frame_at, frames, give_length, give_tempo, lengths, open_and_play,
+  play, download_midi, voices_started, voices_stopped,
 }
+import ../rules/helpers as rule_helpers { read_midi }
 import ../sound/speaker { Speaker }
 
 with test_tabs, Speaker = SilentSpeaker {}
@@ -27,8 +28,10 @@ test "each change of tempo is one step for Undo, and starts no sound" {
 test "the tempo can only be a whole number from 40 to 200" {
   tab = cut_from_c_to_e()
   give_tempo(tab, each("39", "201", "60.5", "", "-60"))
+  expect tab.value("Tempo") == "120"
+    and tab.is_visible("The tempo is a whole number from 40 to 200.")
   tab.click("Share")
-  expect tab.address() == "/#C-LP-402-120" and tab.value("Tempo") == "120"
+  expect tab.address() == "/#C-LP-402-120"
   give_tempo(tab, "40")
   expect tab.is_disabled("Slower") and tab.is_enabled("Faster")
   give_tempo(tab, "200")
@@ -229,4 +232,26 @@ test "at each beat of a random walk, Replay sings the notes that the file has" {
 
   expect tab.is_visible("Stop") == is_looping
   if is_looping { expect chord_name(tab) == "E♭ major" }
+}
+
+test "a piece can be cut, played and saved on a phone, by touch alone" {
+  set_time_limit(120s)
+  tab = open_blank_tab()
+  tab.add_touch_screen()
+  tab.resize(390, 844)
+  tab.visit("/#C-PP")
+  for step, length in ["8 beats", "passing", "8 beats"] {
+    tab.tap(frame_at(step))
+    tab.tap(role(:menuitemradio, length))
+  }
+
+  for _ in 0..20 { tab.tap("Slower") }
+  tab.tap("Replay")
+  wait(23.9s)
+  expect tab.is_visible("Stop")
+  wait(0.1s)
+  expect voices_started() == "0:0 4:0 7:0" and voices_stopped().is_empty()
+  tab.tap("Save MIDI")
+  expect becomes_true(10s, () => tab.downloads().size == 1)
+  expect read_midi(tab.downloads()[0].body).summary() == "40 for 16: 55 0-16, 60 0-16, 64 0-16"
 }
