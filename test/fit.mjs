@@ -1,9 +1,9 @@
 #!/usr/bin/env node
 // Checks what's in view on screens of every shape: with the built page's light at each corner of
-// the camera's slack, and with its messages piled up.
+// the camera's slack, with its messages piled up, and after a replay's longest cut.
 import assert from "node:assert/strict";
 import { withChromium } from "./chromium.mjs";
-import { countClear, holdStill, resize, screens } from "./screens.mjs";
+import { countClear, holdStill, replayLongestCut, resize, screens, twoFrames } from "./screens.mjs";
 
 // The first P lights C major. The others go on past the end of a scene, so they also have the
 // longest kind of notice, with a triangle of each kind at each corner.
@@ -41,9 +41,9 @@ async function pileUpMessages() {
   }
 }
 
-// This runs in the page. It names each control on the wall, and each button of a message, that a
-// finger would miss in the middle or near an edge.
-function buttonsOutOfReach() {
+// This runs in the page. It names each of these controls that a finger would miss in the middle or
+// near an edge.
+function buttonsOutOfReach(selector) {
   const spots = [[0.5, 0.5], [0.1, 0.5], [0.9, 0.5], [0.5, 0.1], [0.5, 0.9]];
   const isInReach = (button) => {
     const { x, y, width, height } = button.getBoundingClientRect();
@@ -51,7 +51,7 @@ function buttonsOutOfReach() {
       button.contains(document.elementFromPoint(x + across * width, y + down * height)),
     );
   };
-  return [...document.querySelectorAll(".stage button, .toast button")]
+  return [...document.querySelectorAll(selector)]
     .filter((button) => !isInReach(button))
     .map((button) => button.ariaLabel ?? button.textContent);
 }
@@ -66,7 +66,7 @@ async function findFaultsOfMessages(tab) {
     const report = (fault) => faults.push(`at ${screen.name}, with messages up, ${fault}`);
     for (const scroll of [screen.height, 0]) {
       await tab.run((top) => scrollTo(0, top), scroll);
-      const missed = await tab.run(buttonsOutOfReach);
+      const missed = await tab.run(buttonsOutOfReach, ".stage button, .toast button");
       if (missed.length > 0) report(`these can't be tapped: ${missed.join(", ")}`);
       if ((await tab.run(countClear, ".window.singing")) !== 3) report("a singer is hidden");
     }
@@ -74,8 +74,40 @@ async function findFaultsOfMessages(tab) {
   return faults;
 }
 
+// The cut goes all round End credits, for the sake of its notice.
+async function findFaultsOfCutting(tab, start) {
+  await holdStill(tab);
+  await tab.run(replayLongestCut, `${start}${"RL".repeat(12)}`);
+  await tab.run(() => document.querySelector(".toast [aria-label=Dismiss]").click());
+
+  const faults = [];
+  for (const screen of screens) {
+    await resize(tab, screen);
+    const report = (fault) => faults.push(`at ${screen.name}, after a cut from ${start}, ${fault}`);
+    const check = async (selector) => {
+      await tab.run(twoFrames);
+      const missed = await tab.run(buttonsOutOfReach, selector);
+      if (missed.length > 0) report(`these can't be tapped: ${missed.join(", ")}`);
+    };
+    const toggleMenu = () => tab.run(() => document.querySelector("[aria-current=true]").click());
+
+    await tab.run(() => scrollTo(0, document.body.scrollHeight));
+    await check(".tools button, .scoring :is(button, input, label), [aria-current=true]");
+    await toggleMenu();
+    await check("[role=menuitemradio]:enabled");
+    assert.equal(await tab.run(() => document.querySelectorAll("[role=menuitemradio]").length), 5);
+    await toggleMenu();
+    if ((await tab.run(countClear, ".window.singing")) !== 3) report("a singer is hidden");
+    if (await tab.run(() => document.body.scrollWidth > innerWidth)) report("the page is too wide");
+  }
+  return faults;
+}
+
 await withChromium(async (inNewTab) => {
   const faults = await inNewTab(findFaultsOfMessages);
+  for (const start of ["Gbm-P", "Db-P"]) {
+    faults.push(...(await inNewTab((tab) => findFaultsOfCutting(tab, start))));
+  }
   for (const walk of walks) faults.push(...(await inNewTab((tab) => findFaults(tab, walk))));
   assert.equal(faults.length, 0, faults.join("\n"));
 });

@@ -40,3 +40,18 @@ export async function resize(tab, { width, height, isTouch }) {
   await tab.send("Emulation.setDeviceMetricsOverride", metrics);
   await tab.send("Emulation.setTouchEmulationEnabled", { enabled: isTouch });
 }
+
+// This runs in the page. It replays a link whose last 24 flips are one cut, which has the longest
+// subtitle. That stays up when the replay is over.
+export async function replayLongestCut(link) {
+  const sung = "1".repeat(link.split("-")[1].length - 23);
+  location.hash = `${link}-${sung}${"0".repeat(23)}1-200`;
+  while (!document.querySelector(".passing")) await new Promise(requestAnimationFrame);
+  await give("Replay");
+  while (!document.querySelector(".subtitle.cut")) await new Promise(requestAnimationFrame);
+}
+
+// This runs in the page, which measures its stage at the first frame and has drawn by the second.
+export async function twoFrames() {
+  for (let i = 0; i < 2; i++) await new Promise(requestAnimationFrame);
+}

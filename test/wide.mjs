@@ -2,7 +2,7 @@
 // Checks what the built page's wide shot has in view, on screens of every shape.
 import assert from "node:assert/strict";
 import { withChromium } from "./chromium.mjs";
-import { countClear, holdStill, resize, screens } from "./screens.mjs";
+import { countClear, holdStill, replayLongestCut, resize, screens, twoFrames } from "./screens.mjs";
 
 // From a major home and a minor one, these have the ways back that go furthest in each direction.
 // End credits comes round to the same chord, and brings up the longest notice.
@@ -41,24 +41,26 @@ function isStageFull() {
   });
 }
 
-// This runs in the page, which measures its stage at the first frame and has drawn by the second.
-async function twoFrames() {
-  for (let i = 0; i < 2; i++) await new Promise(requestAnimationFrame);
-}
-
-async function findFaults(tab, link) {
-  await holdStill(tab);
-  // The last flip is played by hand, for the sake of its long subtitle.
+// The last flip is played by hand, for the sake of its long subtitle.
+async function endByHand(tab, link) {
   await tab.run((code) => void (location.hash = code), link.slice(0, -1));
   await tab.run(twoFrames);
-  for (const key of ["w", "l"]) await tab.run((it) => give(it), key);
+  await tab.run(() => give("l"));
+}
+
+const endByCut = (tab, link) => tab.run(replayLongestCut, link);
+
+async function findFaults(tab, link, end) {
+  await holdStill(tab);
+  await tab.run(() => give("w"));
+  await end(tab, link);
   assert.match(await tab.run(() => document.querySelector(".notice").textContent), /End credits/);
 
   const faults = [];
   for (const screen of screens) {
     await resize(tab, screen);
     await tab.run(twoFrames);
-    const report = (fault) => faults.push(`at ${screen.name}, wide on ${link}, ${fault}`);
+    const report = (fault) => faults.push(`at ${screen.name}, wide on ${link}, ${end.name}, ${fault}`);
     if ((await tab.run(countClear, ".window.singing")) !== 3) report("a singer is hidden");
     for (const part of [...(await tab.run(namesakes)), ...(await tab.run(partsOfTheWayHome))]) {
       if ((await tab.run(countClear, part)) === 0) report(`no ${part} is in view`);
@@ -71,7 +73,11 @@ async function findFaults(tab, link) {
 
 await withChromium(async (inNewTab) => {
   const faults = [];
-  for (const link of farWalks) faults.push(...(await inNewTab((tab) => findFaults(tab, link))));
+  for (const link of farWalks) {
+    for (const end of [endByHand, endByCut]) {
+      faults.push(...(await inNewTab((tab) => findFaults(tab, link, end))));
+    }
+  }
   assert.equal(faults.length, 0, faults.join("\n"));
 });
 console.log("The wide shot has the singers, their namesakes and the way home on every screen.");

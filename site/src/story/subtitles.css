@@ -38,3 +38,9 @@
   .subtitle { font-size: 0.95rem; line-height: 1.15 }
   .notice { padding: 0.2rem 0.7rem; font-size: 0.75rem; line-height: 1.2 }
 }
+
+/* On the smallest phones, a long cut and its notice would cover a singer. */
+@container (width < 21rem) {
+  .cut { font-size: 0.8rem }
+  .notice { gap: 0.3rem; padding-inline: 0.4rem; font-size: 0.68rem }
+}
