@@ -1,7 +1,7 @@
 // Sessions in which every rule is checked after every step. The checks read only the screen
 // and the speaker, and share no code with the rules.
 import random
-import test_tabs { BrowserTab, css, wait }
+import test_tabs { BrowserTab, css, open_tab, wait }
 import ./helpers { frames, open_and_play, tile, window_at }
 import ./rules/note { Note }
 import ./sound/speaker { Ensemble, Speaker }
@@ -176,6 +176,21 @@ test "the rules hold whatever is playing, and whatever someone does in the middl
   take_step(tab, start)
   wait(1.25s)
   take_step(tab, next)
+  take_step(tab, :pause(1s))
+  walk_home_as_offered(tab, [])
+  wait(20s)
+  expect voices_held().is_empty()
+}
+
+test "the rules hold whatever someone does in the middle of a loop with passing frames" {
+  set_time_limit(120s)
+  next = all_steps[each(0..all_steps.size)]
+  tab = open_tab("/#C-PRPRL-102001-90")
+  tab.click("Loop")
+  take_step(tab, :click("Replay"))
+  take_step(tab, :pause(3.5s))
+  take_step(tab, next)
+  tab.click("Loop")
   take_step(tab, :pause(1s))
   walk_home_as_offered(tab, [])
   wait(20s)
