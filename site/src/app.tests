@@ -78,3 +78,8 @@ test "the help gives each command one row, with all of its keys" {
   expect rows.get("Flip over the level edge") == "↑ or ↓"
   expect rows.get("Undo") == "Backspace or Ctrl Z"
 }
+
+test "the help explains how to cut a walk into a piece" {
+  tab = open_and_play("?")
+  expect tab.texts(css(".cutting b")) == ["passing", "Replay", "Tempo", "Loop", "Save MIDI"]
+}

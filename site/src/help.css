@@ -10,6 +10,7 @@ header { grid-column: 1 / -1; display: flex; align-items: center; justify-conten
 h2 { color: var(--ink); font: 1.6rem var(--font-heading); letter-spacing: 0; text-transform: none }
 
 .explanation { display: grid; align-content: start; gap: 0.9rem; color: var(--faint-ink); line-height: 1.6 }
+.cutting { grid-column: 1 / -1 }
 b { color: var(--ink) }
 .walked { color: var(--gold) }
 .repeated { color: var(--again) }

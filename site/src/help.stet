@@ -44,7 +44,24 @@ pub view Help() {
       </p>
     </div>
     <KeyList/>
+    <Cutting/>
   </dialog.Dialog>
+}
+
+view Cutting() {
+  <div class="explanation cutting">
+    <p>
+      "To cut your walk into a piece, choose a frame of the film and give it 1, 2, 4 or 8 beats. "
+      "Or make it " <b>"passing"</b> ", unless it's the first or the last, and " <b>"Replay"</b>
+      " goes straight over it. With the keys, " <kbd>"Tab"</kbd> " to the lit frame, go along with "
+      <kbd>"←"</kbd> " and " <kbd>"→"</kbd> ", and press " <kbd>"Enter"</kbd> "."
+    </p>
+    <p>
+      <b>"Tempo"</b> " is from 40 to 200 beats a minute. " <b>"Loop"</b>
+      " sends a replay round until you stop it, and leaves out a last frame that has come home. "
+      <b>"Save MIDI"</b> " downloads what Replay would sing, or one round of a loop."
+    </p>
+  </div>
 }
 
 // shortcuts.Sheet would give a command a row for each of its keys.
