@@ -38,7 +38,9 @@ pub fn open_and_play(keys: Str) -> BrowserTab {
 }
 
 // The strip of film as far as the lit frame, such as "C P Cm".
-pub fn frames(tab: BrowserTab) -> Text { tab.texts(css(".film .earlier, .film li:not(.to-come) :is(small, .still)")).join(" ") }
+pub fn frames(tab: BrowserTab) -> Text {
+  tab.texts(css(".film .earlier, .film li:not(.to-come) :is(small, .still)")).join(" ")
+}
 
 // The lengths that the strip shows, such as "4 beats, passing, 1 beat".
 pub fn lengths(tab: BrowserTab) -> Text { tab.texts(css(".length")).join(", ") }

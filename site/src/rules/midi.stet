@@ -28,10 +28,7 @@ data Turn { beats_later: Int, changes: Changes }
 // There's a turn into each chord, and one more into silence.
 fn turns(holds: [Hold]) -> List<Turn> {
   claim result.size == holds.size + 1
-  claim every i in 0..result.size {
-    result[i].beats_later == (if i == 0 { 0 } else { holds[i - 1].beats })
-      and result[i].changes == voices.changes(chord_of(holds, i - 1), chord_of(holds, i))
-  }
+  claim every i in 0..result.size { is_turn_into(result[i], holds, i) }
 
   // A note that two chords in a row share is neither ended nor struck again.
   claim every i in 1..holds.size {
@@ -43,7 +40,11 @@ fn turns(holds: [Hold]) -> List<Turn> {
   }
 
   var made = List<Turn>(), sounding: Chord? = none, beats = 0
-  for hold in holds {
+  for at, hold in holds {
+    invariant made.size == at and sounding == chord_of(holds, at - 1)
+    invariant beats == if at == 0 { 0 } else { holds[at - 1].beats }
+    invariant every i in 0..at { is_turn_into(made[i], holds, i) }
+
     made.push(Turn { beats_later: beats, changes: voices.changes(sounding, hold.chord) })
     sounding = hold.chord
     beats = hold.beats
@@ -51,6 +52,11 @@ fn turns(holds: [Hold]) -> List<Turn> {
 
   made.push(Turn { beats_later: beats, changes: voices.changes(sounding, none) })
   made
+}
+
+spec fn is_turn_into(turn: Turn, holds: [Hold], i: Int) -> Bool {
+  turn.beats_later == (if i == 0 { 0 } else { holds[i - 1].beats })
+    and turn.changes == voices.changes(chord_of(holds, i - 1), chord_of(holds, i))
 }
 
 spec fn chord_of(holds: [Hold], i: Int) -> Chord? {

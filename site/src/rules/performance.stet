@@ -38,6 +38,7 @@ pub type Performance {
   claim if @plan is :replay(whole) and @current is some(walk) {
     walk.start() == whole.start() and walk.flips + @planned == whole.flips
   }
+  claim if @plan is :replay(whole) and @current is some(walk) { walk.is_part_of(whole) }
 
 // `resumed` is the walk that was under way before a reload.
 pub fn Performance.new(take resumed: Walk?) -> Performance {
@@ -114,13 +115,15 @@ pub fn Performance.apply(edit self, cue: Cue) -> SoundChange {
   }
 
   claim if cue is :beat and @plan is not :replay(_) and old @current is some(walk) {
-    will_be(@current, @planned, walk, old @planned) and @planned.size == max(0, old @planned.size - 1)
+    will_be(@current, @planned, walk, old @planned)
+      and @planned.size == max(0, old @planned.size - 1)
   }
 
-  // In a replay, each beat lights the next frame that's sung. If it goes over any, the voices slide.
+  // In a replay, each beat lights the next frame that's sung. If it goes over any, the voices
+  // slide.
   claim if cue is :beat and old @plan is :replay(whole) and old @step() is some(step) {
-    @step() == (piece.next_step(whole, step, @is_looping) else step)
-      and (result.is_cut or result.from == result.to or @step() == step + 1)
+    piece.follows(whole, step, if old @has_next_beat() { @step() } else { none }, @is_looping)
+      and (result.is_cut or @step() == step + 1 or @lit()?.chord() == old @lit()?.chord())
   }
 
   claim if cue is :rest | :sing | :toggle_mute | :toggle_loop or old @ignores(cue) {
@@ -140,7 +143,11 @@ pub fn Performance.apply(edit self, cue: Cue) -> SoundChange {
   claim if cue is :set_length(step, length) and old @whole_walk() is some(whole) {
     @whole_walk()?.tempo == whole.tempo
       and @whole_walk()?.lengths
-        == if whole.allows(step, length) { whole.lengths.with_item_at(step, length) } else { whole.lengths }
+        == if whole.allows(step, length) {
+          whole.lengths.with_item_at(step, length)
+        } else {
+          whole.lengths
+        }
   }
 
   claim if cue is :set_tempo(tempo) and old @whole_walk() is some(whole) {
@@ -148,7 +155,11 @@ pub fn Performance.apply(edit self, cue: Cue) -> SoundChange {
   }
 
   claim if is_about_timing(cue) {
-    if @whole_walk() == old @whole_walk() { @history == old @history } else { @undone() == old @whole_walk() }
+    if @whole_walk() == old @whole_walk() {
+      @history == old @history
+    } else {
+      @undone() == old @whole_walk()
+    }
   }
 
   // A flip, a branch or a replay leaves the tempo and each frame's length as they were.
@@ -192,8 +203,7 @@ pub fn Performance.apply(edit self, cue: Cue) -> SoundChange {
   claim if @current == old @current { @last_move == old @last_move }
 
   (from, origin, step) = (@sounding(), @lit(), @step())
-  cut = if cue is :beat { @coming_cut() } else { none }
-  passing_step = @passing_step()
+  (is_beat, passing_step) = (cue is :beat and @has_next_beat(), @passing_step())
   match cue {
     :flip(flip) => @flip(flip)
     :choose(triangle) => @choose(triangle)
@@ -224,7 +234,8 @@ pub fn Performance.apply(edit self, cue: Cue) -> SoundChange {
 
   has_moved = @lit() != origin or @step() != step
   if has_moved { @last_move = move_between(origin, @lit()) }
-  if has_moved or cue is :beat | :replay | :open(_) | :undo { @last_cut = cut }
+  cut = if is_beat { @cut_from(step) } else { none }
+  if has_moved or is_beat or cue is :replay | :open(_) | :undo { @last_cut = cut }
   SoundChange { from, to: @sounding(), is_cut: cut is not none }
 }
 
@@ -282,8 +293,8 @@ fn Performance.passing_step(self) -> Int? {
   if @plan is :replay(whole) and whole.lengths[step] == :passing { step } else { none }
 }
 
-fn Performance.coming_cut(self) -> Cut? {
-  if @plan is :replay(whole) { piece.cut_after(whole, try @step(), @is_looping) } else { none }
+fn Performance.cut_from(self, step: Int?) -> Cut? {
+  if @plan is :replay(whole) { piece.cut_between(whole, try step, try @step()) } else { none }
 }
 
 fn Performance.beat(edit self) {
@@ -404,6 +415,10 @@ fn Performance.set_tempo(edit self, tempo: Tempo) {
 
 // Gives the walk other lengths or another tempo, as a step that can be undone. Its plan goes on.
 fn Performance.retime(edit self, take revised: Walk) {
+  proved require @whole_walk() is some(whole)
+    and revised.triangles == whole.triangles
+    and revised.flips == whole.flips
+
   if revised == @whole_walk() { return }
   @history.record(@whole_walk())
   if @plan is :replay(_) and @step() is some(step) {

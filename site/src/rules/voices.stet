@@ -41,6 +41,12 @@ pub proof fn a_flip_changes_one_voice(before: Chord, flip: Flip, is_cut: Bool) {
   claim changes(before, before.flipped(flip)).slides(is_cut) == [before.handoff(flip).semitones()]
 }
 
+pub proof fn a_shared_note_is_left_alone(before: Chord, after: Chord, sung: Note) {
+  require before.has(sung) and after.has(sung)
+  claim not changes(before, after).stopping.has(sung)
+  claim not changes(before, after).starting.has(sung)
+}
+
 // In a handoff or a cut, each voice that starts picks up the pitch of one that stops, and slides by
 // this many semitones. After any other jump, they start on their own notes.
 pub fn Changes.slides(self, is_cut: Bool) -> List<Int> {

@@ -65,13 +65,21 @@ pub fn Walk.set_tempo(edit self, tempo: Tempo) { @tempo = tempo }
 // The walk as far as this step. A walk can't end on a passing frame, so that gets one beat.
 pub fn Walk.up_to(self, step: Int) -> Walk {
   require 0 <= step <= @flips.size
-  claim result.triangles == @triangles[..step + 1] and result.flips == @flips[..step]
-  claim result.lengths[..step] == @lengths[..step] and result.tempo == @tempo
-  claim result.lengths[step] == if @lengths[step] == :passing { :one } else { @lengths[step] }
+  claim result.flips.size == step and result.is_part_of(self)
 
   var lengths: List<Length> = @lengths[..step + 1]
   if lengths[step] == :passing { lengths[step] = :one }
   Walk { triangles: @triangles[..step + 1], flips: @flips[..step], lengths, tempo: @tempo }
+}
+
+pub spec fn Walk.is_part_of(self, whole: Walk) -> Bool {
+  step = @flips.size
+  step <= whole.flips.size
+    and @triangles == whole.triangles[..step + 1]
+    and @flips == whole.flips[..step]
+    and @tempo == whole.tempo
+    and @lengths[..step] == whole.lengths[..step]
+    and @lengths[step] == if whole.lengths[step] == :passing { :one } else { whole.lengths[step] }
 }
 
 pub fn Walk.start(self) -> Triangle { @triangles[0] }
