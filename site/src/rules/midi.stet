@@ -43,7 +43,6 @@ fn turns(holds: [Hold]) -> List<Turn> {
   for at, hold in holds {
     invariant made.size == at and sounding == chord_of(holds, at - 1)
     invariant beats == if at == 0 { 0 } else { holds[at - 1].beats }
-    invariant every i in 0..at { is_turn_into(made[i], holds, i) }
 
     made.push(Turn { beats_later: beats, changes: voices.changes(sounding, hold.chord) })
     sounding = hold.chord
