@@ -5,10 +5,11 @@ import ../rules/way_home
 import ./geometry { Point }
 
 // How far the shot reaches from the light, each way. The tall frame takes in the namesakes that are
-// three floors up or down, and the flat one those that are further off to the sides.
+// three floors up or down, and the flat one those that are further off to the sides. A way home of
+// five flips can end 315 above or below the light, and that sets the flat one's height.
 pub table Frame | reach: Point {
   tall          | Point { x: 360, y: 410 }
-  flat          | Point { x: 590, y: 305 }
+  flat          | Point { x: 590, y: 345 }
 }
 
 // The stage, in pixels. Its room is the height that's left for the frame, with the controls above

@@ -1,5 +1,5 @@
 import ../rules/chord { Quality }
-import ../rules/walk { Walk }
+import ../rules/helpers { shortest_ways }
 import ../rules/wall { Apartment, Triangle }
 
 const upright_phone = Stage { width: 390, above: 46, room: 328, below: 99 }
@@ -10,7 +10,7 @@ expect Stage { width: 3072, above: 58, room: 1006, below: 123 }.frame() == :tall
 
 // The room's height sets the scale on a phone, and the width does on an upright tablet.
 expect upright_phone.reach() == Point { x: 488, y: 658 }
-expect sideways_phone.reach() == Point { x: 787, y: 539 }
+expect sideways_phone.reach() == Point { x: 890, y: 609 }
 expect Stage { width: 480, above: 60, room: 900, below: 120 }.reach() == Point { x: 360, y: 855 }
 
 // Four columns of three floors have every note once.
@@ -19,7 +19,7 @@ fn each_chord() -> Triangle {
   Triangle { root, quality: each(Quality.major, Quality.minor) }
 }
 
-test "for any chord and home, each frame has the singers, their namesakes and the way home" {
+test "for any chord and home, each frame has the singers, their namesakes and any way home" {
   (frame, home, lit) = (each(Frame.tall, Frame.flat), each_chord(), each_chord())
   light = geometry.center_of(lit)
 
@@ -35,7 +35,7 @@ test "for any chord and home, each frame has the singers, their namesakes and th
     expect shown.has(singer) and shown.any(it => it != singer and it.note() == singer.note())
   }
 
-  for step in Walk.along(home, home.path_to(lit)).walk_home().triangles {
+  for step in shortest_ways(lit, home.chord()).flat_map(way => way.triangles) {
     sign = geometry.center_of(step)
     expect (sign.x - light.x).abs() + 29 <= frame.reach.x
     expect (sign.y - light.y).abs() + 27 <= frame.reach.y

@@ -1,6 +1,6 @@
-import ./chord { Flip }
+import ./chord { Chord, Flip }
 import ./walk { Walk }
-import ./wall { c_major }
+import ./wall { Triangle, c_major }
 
 // The walk that flips such as "PLR" make from C major.
 pub fn walked(letters: Str) -> Walk {
@@ -14,6 +14,16 @@ pub fn walked(letters: Str) -> Walk {
   }
 
   Walk.along(c_major, flips)
+}
+
+// This tries every list of flips, the shorter ones first, and shares nothing with way_home.stet.
+pub fn shortest_ways(from: Triangle, home: Chord) -> List<Walk> {
+  var tried: List<Walk> = [Walk(from)]
+  while not tried.any(way => way.here().chord() == home) {
+    tried = tried.flat_map(way => Flip.all.map(flip => Walk.along(from, way.flips + [flip])))
+  }
+
+  tried.filter(way => way.here().chord() == home)
 }
 
 pub data MidiNote { from: Int, key: Int, until: Int }
