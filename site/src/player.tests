@@ -68,6 +68,33 @@ fn fewest_flips(from: List<Int>, to: List<Int>) -> Int {
   flips
 }
 
+// P keeps two notes that are a fifth apart, L a minor third and R a major third.
+fn order_of_flip(from: [Int], to: [Int]) -> Int {
+  kept = from.filter(sung => to.has(sung))
+  match kept[1] - kept[0] {
+    5 | 7 => 0
+    3 | 9 => 1
+    else => 2
+  }
+}
+
+// Of the ways that get home in this many flips, the first that has the fewest chords of the walk.
+fn freshest_way(walked: [List<Int>], flips: Int) -> List<List<Int>> {
+  triads = all_notes().flat_map(root => [triad(root, 3), triad(root, 4)])
+  var ways: List<List<List<Int>>> = [[walked[walked.size - 1]]]
+  for step in 0..flips {
+    ways = ways.flat_map(way => {
+      triads
+        .filter(next => not way.has(next) and is_one_flip(way[step], next))
+        .sorted_by(next => order_of_flip(way[step], next))
+        .map(next => way + [next])
+    })
+  }
+
+  arriving = ways.filter(way => way[flips] == walked[0])
+  arriving.min_by(way => way.count(sung => walked.has(sung))) else panic("no way gets home")
+}
+
 fn shows_muted(tab: BrowserTab) -> Bool { tab.attribute("Mute", "aria-pressed") == "true" }
 
 fn expect_every_rule(tab: BrowserTab) {
@@ -85,6 +112,7 @@ fn expect_every_rule(tab: BrowserTab) {
   journey = walked + way
   for i in 1..journey.size { expect is_one_flip(journey[i - 1], journey[i]) }
   expect journey.last() == home and way.size == fewest_flips(singers, home)
+  expect [singers] + way == freshest_way(walked, way.size)
   expect triads_in(tab, ".waypoint") == [singers] + way
 
   heard = Set.of(walked).size

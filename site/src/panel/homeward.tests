@@ -1,4 +1,4 @@
-import test_tabs { css, open_tab, wait }
+import test_tabs { BrowserTab, css, open_tab, wait }
 import ../helpers { SilentSpeaker, chord_name, frames, open_and_play, play, tile }
 import ../sound/speaker { Speaker }
 
@@ -54,4 +54,78 @@ test "a click on a far triangle walks there a flip at a time, and a second click
   tab.click(tile("2,0,minor"))
   wait(10s)
   expect frames(tab) == "C L Em R G L Bm R D R Bm R D P Dm"
+}
+
+// The way home that the panel lists, such as "L E, P Em, L C". The wall has to show the same.
+fn offered(tab: BrowserTab) -> Text {
+  expect tab.texts(css(".waypoint"))[1..] == tab.texts(css(".way span"))
+  tab.texts(css(".way li")).join(", ")
+}
+
+test "the way home goes on through chords that haven't been heard, and H takes it" {
+  tab = open_and_play("p l p")
+  expect offered(tab) == "L E, P Em, L C"
+  expect tab.attribute(css(".way-home"), "points") == "0,180 -78,225 -78,315 -156,360"
+  tab.press("h")
+  expect offered(tab) == "P Em, L C"
+  wait(10s)
+  expect tab.texts(css(".tally")) == ["6 flips · 6 of 24 chords"]
+  expect tab.has_text(css(".notice"), "That was “Dark magic”.")
+}
+
+test "chords that Undo took out don't count as heard" {
+  tab = open_and_play("l p l")
+  expect offered(tab) == "P A♭, L Cm, P C"
+  play(tab, "backspace backspace backspace p l p")
+  expect offered(tab) == "L E, P Em, L C"
+}
+
+test "chords that a branch took out don't count as heard" {
+  tab = open_tab("/#C-PLPLPL")
+  tab.click("Replay")
+  wait(2.5s)
+  tab.press("p")
+  expect frames(tab) == "C P Cm L A♭ P G♯m" and offered(tab) == "L E, P Em, L C"
+}
+
+test "of two ways that are as fresh, L comes before R, and a flip by hand leaves the rest" {
+  tab = open_tab("/#C-LRLP")
+  expect offered(tab) == "L E♭m, P E♭, R Cm, P C"
+  tab.press("l")
+  expect offered(tab) == "P E♭, R Cm, P C"
+}
+
+test "the way to a minor home is fresh too" {
+  expect offered(open_tab("/#Am-PLP")) == "L Fm, P F, L Am"
+}
+
+test "the way home is the same after a reload, from a link, and after New walk and Undo" {
+  // It's muted, because a page that's unloading can't reach a test's speaker.
+  tab = open_and_play("m r p r p")
+  way = "R E♭m, P E♭, R Cm, P C"
+  expect offered(tab) == way
+  tab.reload()
+  expect offered(tab) == way
+  tab.click("Share")
+  expect tab.address() == "/#C-RPRP" and offered(open_tab(tab.address())) == way
+  play(tab, "n backspace")
+  expect offered(tab) == way
+}
+
+test "in a replay only the walk so far counts, for H too, and passing frames are part of it" {
+  (code, time) = each(("C-PLPLPL", 3.5s), ("C-PLPLPL-1001111-60", 1.5s))
+  tab = open_tab("/#{code}")
+  tab.click("Replay")
+  wait(time)
+  expect chord_name(tab) == "G♯ minor" and offered(tab) == "L E, P Em, L C"
+  tab.press("h")
+  expect chord_name(tab) == "E major" and not tab.is_visible("Stop")
+}
+
+test "a walk to a clicked triangle goes back through chords that have been heard" {
+  tab = open_and_play("r l p")
+  expect offered(tab) == "R A♭, L Cm, P C"
+  tab.click(tile("0,0,major"))
+  wait(10s)
+  expect frames(tab) == "C R Am L F P Fm P F L Am R C"
 }

@@ -71,7 +71,7 @@ test "the wide shot follows the light, and fits the longest way home on a phone 
   set_time_limit(120s)
   tab = light_c_major_at(844, 390)
   play(tab, "w r l r l p")
-  expect_way_home(tab, "B♭m B♭ Dm F Am C")
+  expect_way_home(tab, "B♭m F♯ E♭m E♭ Cm C")
   expect_singers_and_namesakes(tab, ["A♯/B♭", "C♯/D♭", "F"])
 }
 

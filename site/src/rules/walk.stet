@@ -129,7 +129,7 @@ pub fn Walk.way_home(self) -> List<Flip> {
   claim way_home.destination(@chord_at(@flips.size), result) == @chord_at(0)
   claim result.size == way_home.distance(@chord_at(@flips.size), @chord_at(0))
 
-  way_home.find(@here().chord(), @home())
+  way_home.find(@here().chord(), @home(), Set.of(@visits().keys())).flips
 }
 
 // The way home as a walk of its own, which starts where this one ends.

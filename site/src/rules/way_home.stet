@@ -1,4 +1,4 @@
-// The shortest way from any chord to any other.
+// The shortest ways from any chord to any other, and which of them is offered.
 import ./chord { Chord, Flip }
 import ./note { Note }
 
@@ -23,33 +23,33 @@ pub fn distance(from: Chord, home: Chord) -> Int {
   }
 }
 
-fn next_flip(from: Chord, home: Chord) -> Flip {
-  require from != home
-  claim distance(from.flipped(result), home) == distance(from, home) - 1
-
-  flips_left = distance(from, home)
-  if distance(from.flipped(:parallel), home) < flips_left { return :parallel }
-  if distance(from.flipped(:leading_tone), home) < flips_left { return :leading_tone }
-  :relative
-}
-
 // The chord that these flips end on.
 pub spec fn destination(from: Chord, flips: [Flip]) -> Chord {
   first = flips.first() else return from
   destination(from.flipped(first), flips[1..])
 }
 
-pub fn find(from: Chord, home: Chord) -> List<Flip> {
-  claim destination(from, result) == home
-  claim result.size == distance(from, home)
+// A way home, and how many of the chords that it leads to have been heard.
+pub data Way { flips: List<Flip>, repeats: Int }
 
-  // Some other ways of five flips would leave the wide shot's flat frame.
-  claim if result.size == 5 { result[0] == :parallel }
+// Of the shortest ways, this finds the one with the fewest repeats. P wins a tie, and then L.
+pub fn find(from: Chord, home: Chord, heard: Set<Chord>) -> Way {
+  claim destination(from, result.flips) == home
+  claim result.flips.size == distance(from, home)
   decreases distance(from, home)
 
-  if from == home { return [] }
-  flip = next_flip(from, home)
-  [flip] + find(from.flipped(flip), home)
+  var best: Way? = none
+  for flip in Flip.all {
+    next = from.flipped(flip)
+    if distance(next, home) >= distance(from, home) { continue }
+    rest = find(next, home, heard)
+    repeats = Int(heard.has(next)) + rest.repeats
+    if best is some(rival) and rival.repeats <= repeats { continue }
+    best = Way { flips: [flip] + rest.flips, repeats }
+  }
+
+  // Only from home does no flip get nearer.
+  best else Way { flips: [], repeats: 0 }
 }
 
 proof fn a_flip_gains_at_most_one(from: Chord, home: Chord, flip: Flip) {

@@ -21,7 +21,7 @@ fn searched_distance(from: Chord, home: Chord) -> Int {
 test "between every two chords, the way arrives and is as short as a search finds" {
   for from in all_chords() {
     for home in all_chords() {
-      way = find(from, home)
+      way = find(from, home, Set()).flips
       var here = from
       for flip in way { here = here.flipped(flip) }
       expect here == home and way.size == searched_distance(from, home)
@@ -34,5 +34,5 @@ test "B♭ minor is the farthest chord from C major" {
     == ["B♭ minor"]
 }
 
-expect find(c_major, c_major).is_empty()
-expect find(Chord { root: 4, quality: :major }, c_major) == [:parallel, :leading_tone]
+expect find(c_major, c_major, Set()).flips.is_empty()
+expect find(Chord { root: 4, quality: :major }, c_major, Set()).flips == [:parallel, :leading_tone]

@@ -159,6 +159,13 @@ test "a loop that ends away from home sings its last frame, and slides back over
   expect voices_started().ends_with("0:1 7:-1")
 }
 
+test "a loop's subtitle names the fresh way home, and the MIDI file doesn't take it" {
+  tab = loop_link("C-PLP")
+  wait(4.5s)
+  expect tab.texts(css(".subtitle")) == ["G♯ minor to C major, by L P L. Every voice slides."]
+  expect download_midi(tab).summary() == "60 for 4: 55 0-2, 60 0-3, 64 0-1, 63 1-4, 56 2-4, 59 3-4"
+}
+
 test "a loop of one chord holds it without a break" {
   tab = loop_link(each("C", "C-PP-808-40"))
   wait(1m)
