@@ -4,11 +4,17 @@ import assert from "node:assert/strict";
 import { withChromium } from "./chromium.mjs";
 import { countClear, holdStill, replayLongestCut, resize, screens, twoFrames } from "./screens.mjs";
 
+// On these the frame is at its flattest.
+const shortScreens = screens.filter(({ height }) => height <= 600);
+
 // From a major home and a minor one, these have the ways back that go furthest in each direction.
-// End credits comes round to the same chord, and brings up the longest notice.
-const farWalks = ["C", "Cm"].flatMap((home) =>
-  ["RPRP", "RLRL"].map((flips) => `${home}-${flips}${"RL".repeat(12)}`),
-);
+// End credits comes round to the same chord, and brings up the longest notice. But it has every
+// chord, so the last walk marks time instead, and leaves its tallest way home fresh.
+const farWalks = ["C", "Cm"].flatMap((home) => [
+  { link: `${home}-RPRP${"RL".repeat(12)}`, notice: /End credits/, way: "PRPR", screens },
+  { link: `${home}-RLRL${"RL".repeat(12)}`, notice: /End credits/, way: "LRLR", screens },
+  { link: `${home}-PRLRP${"PP".repeat(12)}`, notice: /again/, way: "LPRPR", screens: shortScreens },
+]);
 
 // This runs in the page. It gives a selector for the namesakes of each singer.
 function namesakes() {
@@ -21,6 +27,11 @@ function partsOfTheWayHome() {
   const signs = [...document.querySelectorAll(".waypoint")];
   const places = signs.map((it) => `[transform="${it.getAttribute("transform")}"]`);
   return [".way-home", ...places.map((at) => `.waypoint${at}`), `.home-mark${places.at(-1)}`];
+}
+
+// This runs in the page.
+function lettersOfTheWayHome() {
+  return [...document.querySelectorAll(".way small")].map((it) => it.textContent.trim()).join("");
 }
 
 // This runs in the page. The frame is proved to hold what any other walk needs.
@@ -45,16 +56,17 @@ function isStageFull() {
 async function endByHand(tab, link) {
   await tab.run((code) => void (location.hash = code), link.slice(0, -1));
   await tab.run(twoFrames);
-  await tab.run(() => give("l"));
+  await tab.run((key) => give(key), link.at(-1).toLowerCase());
 }
 
 const endByCut = (tab, link) => tab.run(replayLongestCut, link);
 
-async function findFaults(tab, link, end) {
+async function findFaults(tab, { link, notice, way, screens }, end) {
   await holdStill(tab);
   await tab.run(() => give("w"));
   await end(tab, link);
-  assert.match(await tab.run(() => document.querySelector(".notice").textContent), /End credits/);
+  assert.match(await tab.run(() => document.querySelector(".notice").textContent), notice);
+  assert.equal(await tab.run(lettersOfTheWayHome), way);
 
   const faults = [];
   for (const screen of screens) {
@@ -73,9 +85,9 @@ async function findFaults(tab, link, end) {
 
 await withChromium(async (inNewTab) => {
   const faults = [];
-  for (const link of farWalks) {
+  for (const walk of farWalks) {
     for (const end of [endByHand, endByCut]) {
-      faults.push(...(await inNewTab((tab) => findFaults(tab, link, end))));
+      faults.push(...(await inNewTab((tab) => findFaults(tab, walk, end))));
     }
   }
   assert.equal(faults.length, 0, faults.join("\n"));

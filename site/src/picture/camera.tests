@@ -42,7 +42,8 @@ fn expect_way_home(tab: BrowserTab, chords: Str) {
   expect tab.texts(css(".waypoint")).join(" ") == chords
   expect count_in_full_view(tab, css(".waypoint")) == tab.count(css(".waypoint"))
   expect count_in_full_view(tab, css(".way-home")) == 1
-  place = tab.attribute(css(".waypoint", text: "C"), "transform") else ""
+  home = chords.cut_last(' ').1 else chords
+  place = tab.attribute(css(".waypoint", text: home), "transform") else ""
   expect count_in_full_view(tab, css(".home-mark[transform='{place}']")) == 1
 }
 
@@ -73,6 +74,15 @@ test "the wide shot follows the light, and fits the longest way home on a phone 
   play(tab, "w r l r l p")
   expect_way_home(tab, "B♭m F♯ E♭m E♭ Cm C")
   expect_singers_and_namesakes(tab, ["A♯/B♭", "C♯/D♭", "F"])
+}
+
+test "the wide shot fits a fresh way home that ends far above or below, on a phone on its side" {
+  set_time_limit(120s)
+  (home, way) = each(("C", "B♭m F♯ F♯m A Am C"), ("Cm", "D F♯m F♯ E♭m E♭ Cm"))
+  tab = light_c_major_at(844, 390)
+  tab.visit("/#{home}")
+  play(tab, "w p r l r p")
+  expect_way_home(tab, way)
 }
 
 test "the wall answers to taps in the wide shot, which outlasts a new walk but not a reload" {
