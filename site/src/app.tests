@@ -83,3 +83,9 @@ test "the help explains how to cut a walk into a piece" {
   tab = open_and_play("?")
   expect tab.texts(css(".cutting b")) == ["passing", "Replay", "Tempo", "Loop", "Save MIDI"]
 }
+
+test "the help says how the way home is chosen" {
+  tab = open_and_play("?")
+  expect tab.has_text(css("dialog"), "the fewest chords that your walk has already had")
+  expect tab.has_text(css("dialog"), "P comes before L, and L before R")
+}

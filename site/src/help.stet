@@ -34,6 +34,11 @@ pub view Help() {
         " is a shortest way home. Every little house is your home chord."
       </p>
       <p>
+        "If there are several shortest ways home, you're offered the one with the fewest chords "
+        "that your walk has already had. If that's a tie, P comes before L, and L before R, at the "
+        "first flip where the ways differ."
+      </p>
+      <p>
         "Click any triangle to walk there. Knock on a window to hear its note, and to see the "
         "others that share its name. The keys " <kbd>"A"</kbd> " to " <kbd>"G"</kbd>
         " knock too, with " <kbd>"Shift"</kbd> " for a sharp."
