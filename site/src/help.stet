@@ -31,12 +31,9 @@ pub view Help() {
         <b class="walked">"gold line"</b> " traces your walk, a "
         <b class="repeated">"pink ring"</b> " marks a chord that has come back, and a "
         <b class="homeward">"green dashed line"</b>
-        " is a shortest way home. Every little house is your home chord."
-      </p>
-      <p>
-        "If there are several shortest ways home, you're offered the one with the fewest chords "
-        "that your walk has already had. If that's a tie, P comes before L, and L before R, at the "
-        "first flip where the ways differ."
+        " is the way home. Of the shortest ways, it has the fewest chords that your walk has "
+        "already had. In a tie, P comes before L, and L before R. Every little house is your home "
+        "chord."
       </p>
       <p>
         "Click any triangle to walk there. Knock on a window to hear its note, and to see the "
