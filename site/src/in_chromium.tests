@@ -36,9 +36,10 @@ test "on a laptop, a namesake of the first chord can be seen whole" {
 
 test "the longest way home fits a narrow phone, and the whole panel fits a small laptop" {
   set_time_limit(120s)
-  tab = open_tab("/#Abm-RLRLP")
+  tab = open_tab("/#Abm-PLRLR")
   tab.resize(360, 700)
-  expect tab.count(css(".way li")) == 5 and not tab.overflows_horizontally(css(".way"))
+  expect tab.texts(css(".way span")) == ["B♭m", "F♯", "E♭m", "B", "G♯m"]
+  expect not tab.overflows_horizontally(css(".way"))
   tab.resize(1366, 650)
   expect not tab.bounding_box("End credits").overlaps(tab.bounding_box(css(".reel")))
 }
