@@ -76,17 +76,24 @@ pub proof fn the_way_home_is_framed(frame: Frame, walk: Walk, step: Int) {
 
   no_path_is_shorter(way, step)
 
-  // Any four flips stay inside. A way of five begins with P, and has only four more from there.
+  // Any four flips stay inside. Five might not, unless they lead to the furthest chord.
   if step == 5 {
-    prove way.triangles[1] == walk.here().flipped(:parallel)
-    prove wall.lines_apart(way.triangles[1], way.triangles[3]) <= 2
-    prove wall.lines_apart(way.triangles[1], way.triangles[5]) <= 4
-    proof the_furthest_chord_is_framed(frame, walk.here(), way.triangles[5])
+    the_furthest_chord_is_framed(frame, walk.here(), way.triangles[5])
   }
 }
 
 proof fn the_furthest_chord_is_framed(frame: Frame, lit: Triangle, home: Triangle) {
   require way_home.distance(lit.chord(), home.chord()) == 5
-  require wall.lines_apart(lit.flipped(:parallel), home) <= 4
+  require wall.lines_apart(lit, home) <= 5
   claim frame.holds(lit, geometry.center_of(home), 27, 27)
+
+  // Its root is a tone away, and only three such triangles are that near.
+  (columns, floors) = (home.root.column - lit.root.column, home.root.floor - lit.root.floor)
+  prove lit.quality != home.quality
+  prove (7 * columns + 4 * floors).floor_mod(12) == if lit.quality == :major { 10 } else { 2 }
+  prove if lit.quality == :major {
+    (columns, floors) is (-2, 0) | (2, -1) | (-2, 3)
+  } else {
+    (columns, floors) is (2, 0) | (-2, 1) | (2, -3)
+  }
 }

@@ -128,8 +128,16 @@ pub fn Walk.home(self) -> Chord { @start().chord() }
 pub fn Walk.way_home(self) -> List<Flip> {
   claim way_home.destination(@chord_at(@flips.size), result) == @chord_at(0)
   claim result.size == way_home.distance(@chord_at(@flips.size), @chord_at(0))
+  claim way_home.is_best(@chord_at(@flips.size), @chord_at(0), @heard(), result)
 
-  way_home.find(@here().chord(), @home(), Set.of(@visits().keys())).flips
+  way_home.find(@here().chord(), @home(), @heard()).flips
+}
+
+// The chords that the tally counts.
+fn Walk.heard(self) -> Set<Chord> {
+  claim every sung: Chord { result.has(sung) == @triangles.any(it => it.chord() == sung) }
+
+  Set.of(@visits().keys())
 }
 
 // The way home as a walk of its own, which starts where this one ends.
@@ -149,6 +157,56 @@ pub proof fn no_walk_home_is_shorter(walk: Walk, rival: Walk) {
 
   the_rest_leads_here(rival, 0)
   way_home.no_way_home_is_shorter(walk.here().chord(), walk.home(), rival.flips)
+}
+
+// It doesn't matter at which windows a walk began, or what its lengths and tempo are.
+pub proof fn the_same_flips_give_the_same_way_home(walk: Walk, other: Walk) {
+  require other.home() == walk.home() and other.flips == walk.flips
+  claim walk.way_home() == other.way_home()
+
+  the_same_flips_give_the_same_chords(walk, other, walk.flips.size)
+  way_home.only_one_way_is_best(
+    walk.here().chord(),
+    walk.home(),
+    walk.heard(),
+    walk.way_home(),
+    other.heard(),
+    other.way_home(),
+  )
+}
+
+// After a flip along the way home, the rest of it is what's offered.
+pub proof fn the_way_home_holds_its_course(walk: Walk, later: Walk) {
+  spec way = walk.way_home()
+
+  require way.size > 0 and later.home() == walk.home() and later.flips == walk.flips + [way[0]]
+
+  claim later.way_home() == way[1..]
+
+  // The only chord that may be new to the walk is the one that's now lit.
+  the_same_flips_give_the_same_chords(walk, later, walk.flips.size)
+  prove later.here().chord() == walk.here().chord().flipped(way[0])
+  prove every sung: Chord {
+    if sung != later.here().chord() { walk.heard().has(sung) == later.heard().has(sung) }
+  }
+
+  way_home.the_rest_is_best(walk.here().chord(), walk.home(), walk.heard(), way)
+  way_home.only_one_way_is_best(
+    later.here().chord(),
+    walk.home(),
+    walk.heard(),
+    way[1..],
+    later.heard(),
+    later.way_home(),
+  )
+}
+
+proof fn the_same_flips_give_the_same_chords(walk: Walk, other: Walk, steps: Int) {
+  require 0 <= steps <= min(walk.flips.size, other.flips.size)
+  require other.home() == walk.home() and other.flips[..steps] == walk.flips[..steps]
+  claim every step in 0..=steps { other.chord_at(step) == walk.chord_at(step) }
+
+  if steps > 0 { the_same_flips_give_the_same_chords(walk, other, steps - 1) }
 }
 
 // The latest earlier step that had the same chord as this one, if any did.
