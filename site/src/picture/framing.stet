@@ -87,10 +87,11 @@ proof fn the_furthest_chord_is_framed(frame: Frame, lit: Triangle, home: Triangl
   require wall.lines_apart(lit, home) <= 5
   claim frame.holds(lit, geometry.center_of(home), 27, 27)
 
-  // Its root is a tone away, and only three such triangles are that near.
+  // Its root is a tone away.
   (columns, floors) = (home.root.column - lit.root.column, home.root.floor - lit.root.floor)
-  prove lit.quality != home.quality
   prove (7 * columns + 4 * floors).floor_mod(12) == if lit.quality == :major { 10 } else { 2 }
+
+  // Only three such triangles are within five flips.
   prove if lit.quality == :major {
     (columns, floors) is (-2, 0) | (2, -1) | (-2, 3)
   } else {

@@ -155,7 +155,6 @@ pub proof fn the_rest_is_best(from: Chord, home: Chord, heard: Set<Chord>, way: 
     if is_shortest(next, home, rival) { is_preferred(next, heard, way[1..], rival) }
   } by {
     prove is_shortest(from, home, [way[0]] + rival)
-    prove is_preferred(from, heard, way, [way[0]] + rival)
   }
 }
 
@@ -178,6 +177,7 @@ pub proof fn only_one_way_is_best(
   require agree_ahead(from, home, heard, other_heard)
   claim way == other_way
 
+  // Neither way has more repeats than the other, so each has to win the tie.
   the_repeats_agree(from, home, heard, other_heard, way)
   the_repeats_agree(from, home, heard, other_heard, other_way)
   a_tie_has_one_winner(way, other_way)
