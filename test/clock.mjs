@@ -1,0 +1,46 @@
+// Gives the built page a clock that moves only when a script says so, however busy this machine is.
+
+// This runs in the page. It defines two functions, which take milliseconds. `stall` lets time pass
+// with the page frozen. `wind` rings each timer that comes due, `lateness()` after it should.
+export function takeOverClock() {
+  const timers = new Map();
+  const { clearTimeout } = window;
+  let now = Math.ceil(performance.now());
+  let lastId = 1e6;
+  performance.now = () => now;
+  window.clearTimeout = (id) => timers.delete(id) || clearTimeout(id);
+  window.setTimeout = (ring, delay, ...args) => {
+    timers.set(++lastId, { due: now + delay, ring: () => ring(...args) });
+    return lastId;
+  };
+
+  window.stall = (time) => void (now += time);
+  window.wind = async (time, lateness = () => 0) => {
+    const end = now + time;
+    for (;;) {
+      const [id, timer] = [...timers].sort(([, a], [, b]) => a.due - b.due)[0] ?? [];
+      if (!timer || timer.due > end) break;
+      timers.delete(id);
+      now = Math.max(now, timer.due + lateness());
+      timer.ring();
+      await scheduler.yield();
+    }
+    now = Math.max(now, end);
+  };
+}
+
+// Opens a link, muted, and leaves the page's clock stopped.
+export async function openStopped(tab, link) {
+  await tab.run(async (code) => {
+    location.hash = code;
+    while (!document.querySelector(".toast")) await new Promise(requestAnimationFrame);
+    document.querySelector(".toast [aria-label=Dismiss]").click();
+    await give("m");
+  }, link);
+  await tab.run(takeOverClock);
+}
+
+// This runs in the page.
+export function toggleLoop() {
+  document.querySelector("[role=switch]").click();
+}
