@@ -3,12 +3,26 @@
 import assert from "node:assert/strict";
 import { withChromium } from "./chromium.mjs";
 import { openStopped, toggleLoop } from "./clock.mjs";
+import { dice } from "./dice.mjs";
 import { resize, twoFrames } from "./screens.mjs";
 
 // The light's own fold, and the colors of different chords, change it by up to a tenth on a phone.
 const mostChange = 0.15;
 
 const laptop = { width: 1280, height: 800, isTouch: false };
+const phones = [[390, 844], [844, 390]].map(([width, height]) => ({ width, height, isTouch: true }));
+
+// The light goes next door, as far as the camera can glide, or out of sight, in each direction.
+// Each walk has three cuts of its own sizes, and the way back to its start is a fourth.
+function drawLink(seed) {
+  const below = dice(seed);
+  const cuts = [1 + below(2), 3 + below(3), 6 + below(60)].map((size) => {
+    const motif = ["PL", "LP", "PR", "RP", "LR", "RL"][below(6)];
+    return motif.repeat(size).slice(0, size);
+  });
+  const lengths = cuts.map((flips) => `${"0".repeat(flips.length - 1)}1`).join("");
+  return `${["C", "Ebm", "A"][below(3)]}-${cuts.join("")}-1${lengths}-${40 + below(161)}`;
+}
 
 // This runs in the page. It moves the animations and the clock on together, and stops them again.
 async function advance(time) {
@@ -78,6 +92,10 @@ await withChromium(async (inNewTab) => {
       const shot = { link: `C-RLRLRL-1000001-${tempo}`, screen: laptop, isWide, beats };
       const inTurn = Array.from({ length: beats }, (_, i) => ["C major", "E♭ major"][i % 2]);
       assert.deepEqual(await inNewTab((tab) => film(tab, shot)), inTurn);
+    }
+    for (const [i, screen] of [laptop, ...phones, ...phones].entries()) {
+      const link = drawLink(2 * i + isWide);
+      await inNewTab((tab) => film(tab, { link, screen, isWide, beats: 6 }));
     }
   }
 });
