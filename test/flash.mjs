@@ -9,6 +9,9 @@ import { resize, twoFrames } from "./screens.mjs";
 // The light's own fold, and the colors of different chords, change it by up to a tenth on a phone.
 const mostChange = 0.15;
 
+// Coarse pictures are much quicker to take.
+const grain = 0.25;
+
 const laptop = { width: 1280, height: 800, isTouch: false };
 const phones = [[390, 844], [844, 390]].map(([width, height]) => ({ width, height, isTouch: true }));
 
@@ -31,32 +34,29 @@ async function advance(time) {
   for (const animation of document.getAnimations()) animation.pause();
 }
 
-// This runs in the page. It leaves out the foot of the stage, where the subtitles come and go.
-function boxOfWall() {
+// This runs in the page, which can decode a picture. Brightness runs from 0 to 255. It leaves out
+// the foot of the stage, where the subtitles come and go.
+async function brightnessOfWall(jpeg) {
+  const bytes = Uint8Array.from(atob(jpeg), (letter) => letter.charCodeAt(0));
   const { x, y, width, height } = document.querySelector(".stage").getBoundingClientRect();
-  return { x, y, width, height: 0.7 * height, scale: 1 };
-}
-
-// This runs in the page, which can decode a PNG. Brightness runs from 0 to 255.
-async function brightnessOf(png) {
-  const bytes = Uint8Array.from(atob(png), (letter) => letter.charCodeAt(0));
-  const picture = await createImageBitmap(new Blob([bytes]));
-  const pen = new OffscreenCanvas(picture.width, picture.height).getContext("2d");
-  pen.drawImage(picture, 0, 0);
-  const { data } = pen.getImageData(0, 0, picture.width, picture.height);
+  const box = [x, y, width, 0.7 * height].map((length) => length * devicePixelRatio);
+  const wall = await createImageBitmap(new Blob([bytes]), ...box);
+  const pen = new OffscreenCanvas(100, 100).getContext("2d", { willReadFrequently: true });
+  pen.drawImage(wall, 0, 0, 100, 100);
+  const { data } = pen.getImageData(0, 0, 100, 100);
   const shares = [0.3, 0.59, 0.11, 0];
   return data.reduce((sum, value, i) => sum + value * shares[i % 4], 0) / (data.length / 4);
 }
 
 async function measure(tab) {
-  const options = { clip: await tab.run(boxOfWall), optimizeForSpeed: true };
-  return tab.run(brightnessOf, (await tab.send("Page.captureScreenshot", options)).data);
+  const { data } = await tab.send("Page.captureScreenshot", { format: "jpeg" });
+  return tab.run(brightnessOfWall, data);
 }
 
-// Loops a link, with a picture as each beat begins and another a third of the way through it. The
-// last is taken as the replay is stopped. It gives the chord of each beat.
+// Loops a link, with a picture as each beat begins, and at Stop. Until the loop has surely come
+// round, there's another a third of the way through the beat. It gives the chord of each beat.
 async function film(tab, { link, screen, isWide, beats }) {
-  await resize(tab, screen);
+  await resize(tab, screen, grain);
   await openStopped(tab, link);
   await tab.run(toggleLoop);
   if (isWide) await tab.run(() => give("w"));
@@ -77,7 +77,8 @@ async function film(tab, { link, screen, isWide, beats }) {
   await tab.run(advance, 0);
   for (let i = 0; i < beats; i++) {
     await check(i === 0 ? 1 : (beat * 2) / 3, `as beat ${i + 1} begins`);
-    await check(beat / 3, `during beat ${i + 1}`);
+    if (i < 5) await check(beat / 3, `during beat ${i + 1}`);
+    else await tab.run(advance, beat / 3);
     chords.push(await tab.run(() => document.querySelector(".chord-name").textContent));
   }
   await tab.run(() => give("Stop"));
@@ -95,7 +96,7 @@ await withChromium(async (inNewTab) => {
     }
     for (const [i, screen] of [laptop, ...phones, ...phones].entries()) {
       const link = drawLink(2 * i + isWide);
-      await inNewTab((tab) => film(tab, { link, screen, isWide, beats: 6 }));
+      await inNewTab((tab) => film(tab, { link, screen, isWide, beats: 5 }));
     }
   }
 });

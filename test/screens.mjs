@@ -35,8 +35,8 @@ export async function holdStill(tab) {
   await tab.send("Emulation.setEmulatedMedia", { features: [stillness] });
 }
 
-export async function resize(tab, { width, height, isTouch }) {
-  const metrics = { width, height, deviceScaleFactor: 1, mobile: false };
+export async function resize(tab, { width, height, isTouch }, deviceScaleFactor = 1) {
+  const metrics = { width, height, deviceScaleFactor, mobile: false };
   await tab.send("Emulation.setDeviceMetricsOverride", metrics);
   await tab.send("Emulation.setTouchEmulationEnabled", { enabled: isTouch });
 }

@@ -51,7 +51,7 @@ pub live is_looping = @show.is_looping
 pub live is_singing = @show.sounding() is not none
 
 // After a reload, the walk may be far from where the camera starts.
-task find_the_walk { camera.look_at(@lit else c_major) }
+task find_the_walk { camera.look_at(@lit else c_major, true) }
 
 fn perform(cue: Cue) {
   // The choir is told of each change just once, so its voices are those that the rules work out.
@@ -63,8 +63,11 @@ fn perform(cue: Cue) {
       and is_cut == change.is_cut
   }
 
+  was_replaying = @is_replaying
   change = @show.apply(cue)
-  camera.look_at(@lit else c_major)
+
+  // A replay can cut over three times a second, and a fade at each would make the wall flash.
+  camera.look_at(@lit else c_major, not was_replaying and not @is_replaying)
   choir.change_voices(change.from, change.to, change.is_cut, @ensemble)
 }
 

@@ -12,10 +12,17 @@ pub var position = geometry.center_of(wall.c_major)
 // How many times the camera has had too far to glide, and has cut to a new shot instead.
 pub var cuts = 0
 
-pub fn look_at(triangle: Triangle) {
+// Whether the latest shot came in from the dark.
+pub var fades_in = true
+
+pub fn look_at(triangle: Triangle, may_fade: Bool) {
   @subject = geometry.center_of(triangle)
   next = geometry.follow(@position, @subject)
-  if not geometry.can_glide(@position, next) { @cuts += 1 }
+  if not geometry.can_glide(@position, next) {
+    @cuts += 1
+    @fades_in = may_fade
+  }
+
   @position = next
 }
 

@@ -17,8 +17,9 @@
 .world {
   transform: translate(var(--loose-shot));
   transition: transform 0.9s cubic-bezier(0.2, 0.6, 0.2, 1);
-  animation: fade-in 0.5s;
 }
+
+.fading { animation: fade-in 0.5s }
 
 /* With little room, the light stays in the middle of the space above the subtitles. */
 @media (width < 60rem), (height < 40rem), (aspect-ratio > 2.05), (aspect-ratio < 0.8) {

@@ -31,6 +31,7 @@ pub view Facade() {
     <defs><masonry.Patterns/><windows.Gradients/></defs>
     <g
       class="world"
+      class.fading={camera.fades_in}
       key={camera.cuts}
       style.--loose-shot="{-camera.position.x}px, {-camera.position.y}px"
       style.--close-up="{-camera.subject.x}px, {-camera.subject.y}px"

@@ -55,6 +55,18 @@ test "the triangle folds over the edge that stays lit, and a note floats to the 
   expect flight.contains("--from: {from}") and flight.contains("translate: {to}")
 }
 
+test "a far jump fades in, unless a replay makes it" {
+  tab = open_tab("/#C-RLRLRL-1000001-200")
+  expect tab.count(css(".fading")) == 1
+  for label in ["Replay", "Stop"] {
+    tab.click(label)
+    expect tab.count(css(".fading")) == 0
+  }
+
+  tab.click("New walk")
+  expect tab.count(css(".fading")) == 1
+}
+
 test "each singer throws their own color on the wall, and rests when hushed" {
   tab = open_and_play("")
   for sung in [0, 4, 7] {
