@@ -44,3 +44,18 @@ export async function openStopped(tab, link) {
 export function toggleLoop() {
   document.querySelector("[role=switch]").click();
 }
+
+// This runs in the page. It presses Replay, and from then on `begun` has each frame that has been
+// lit, with the time since the first. The end of the replay counts as a frame, called "over".
+export async function replayAndLog() {
+  window.begun = [];
+  let first;
+  new MutationObserver(() => {
+    const lit = document.querySelector(".replaying [aria-current=true]");
+    const frame = lit?.ariaLabel.split(", ").slice(0, 2).join(", ") ?? "over";
+    if (frame === (begun.at(-1)?.frame ?? "over")) return;
+    first ??= performance.now();
+    begun.push({ frame, at: performance.now() - first });
+  }).observe(document.querySelector(".film"), { subtree: true, attributes: true });
+  await give("Replay");
+}

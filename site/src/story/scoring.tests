@@ -89,6 +89,25 @@ test "in a replay, a new length or tempo counts from the next frame on" {
   expect chord_name(tab) == "E major"
 }
 
+test "a new tempo times the rest of a replay from the next frame's start" {
+  tab = open_tab("/#C-PL-444-60")
+  tab.click("Replay")
+  wait(1s)
+  give_tempo(tab, "120")
+  wait(1s)
+  for (ending, next) in [("C major", "C minor"), ("C minor", "A♭ major")] {
+    wait(1.99s)
+    expect chord_name(tab) == ending
+    wait(10ms)
+    expect chord_name(tab) == next
+  }
+
+  wait(1.99s)
+  expect tab.is_visible("Stop")
+  wait(10ms)
+  expect tab.is_visible("Replay")
+}
+
 test "a branch keeps the tempo and the lengths, even of a frame that was made passing as it was sung" {
   set_time_limit(120s)
   tab = open_tab("/#C-LPR-2418-120")
