@@ -4,6 +4,7 @@
 import assert from "node:assert/strict";
 import { withChromium } from "./chromium.mjs";
 import { openStopped, replayAndLog, toggleLoop } from "./clock.mjs";
+import { dice } from "./dice.mjs";
 
 // A timer counts in whole milliseconds.
 function assertBegins(found, frame, at, where) {
@@ -34,7 +35,49 @@ async function checkStall(tab) {
   );
 }
 
+// This runs in the page. It waits for the next frame, whose timer rings this late.
+async function beginNextFrame(late) {
+  const before = begun.length;
+  while (begun.length === before) await wind(50, () => late);
+  return begun.at(-1);
+}
+
+// Loops a drawn walk, with most frames a little late and some a beat or more, and changes of tempo.
+// `due` is worked out from the score alone, except where a frame is a beat or more late.
+async function checkDrawnLoop(tab, seed) {
+  const below = dice(seed);
+  const lengths = [1, ...Array.from({ length: 5 }, () => [0, 1, 1, 2, 4, 8][below(6)]), 2];
+  let tempo = 40 + below(161);
+  const link = `C-RLRLRL-${lengths.join("")}-${tempo}`;
+  const chords = ["C major", "A minor", "F major", "D minor", "B♭ major", "G minor", "E♭ major"];
+  const round = lengths
+    .map((beats, step) => ({ beats, frame: `Frame ${step + 1}, ${chords[step]}` }))
+    .filter(({ beats }) => beats > 0);
+  await openStopped(tab, link);
+  await tab.run(toggleLoop);
+  await tab.run(replayAndLog);
+
+  let due = 0;
+  for (let i = 0; i < 30; i++) {
+    due += (round[i % round.length].beats * 60_000) / tempo;
+    if (below(5) === 0) await tab.run(setTempo, (tempo = 40 + below(161)));
+    const beats = [0, 0.05, 0.1, 0.3, 0.75, 1.02, 2.5, 30][below(8)];
+    const late = (beats * 60_000) / tempo;
+    const found = await tab.run(beginNextFrame, late);
+    assertBegins(found, round[(i + 1) % round.length].frame, due + late, `${link}, change ${i + 1}`);
+    if (beats >= 1) due = found.at;
+  }
+}
+
+// This runs in the page.
+function setTempo(tempo) {
+  const field = document.querySelector("#tempo");
+  field.value = tempo;
+  for (const name of ["input", "change"]) field.dispatchEvent(new Event(name, { bubbles: true }));
+}
+
 await withChromium(async (inNewTab) => {
+  for (let seed = 0; seed < 6; seed++) await inNewTab((tab) => checkDrawnLoop(tab, seed));
   for (const check of [checkStall, checkLoop]) await inNewTab(check);
 });
 console.log("A replay keeps to its tempo.");
