@@ -26,6 +26,11 @@ fn pace_of(performance: Performance) -> Duration {
   }
 }
 
+// How late a chord can be, and leave the next one on time. Only a replay has a score to keep to.
+fn leeway_of(performance: Performance) -> Duration {
+  if performance.plan is :replay(whole) { timing.beat_at(whole.tempo) } else { 0s }
+}
+
 // A chord that's left alone ends after this long, so that the page doesn't drone on.
 const longest_breath = 20s
 
@@ -90,10 +95,15 @@ fn conduct(cue: Cue) {
 action keep_time() {
   restart if running
 
-  await sleep(pace_of(@show))
-  while @show.has_next_beat() {
+  // Timers ring late and chords take time to start, so each wait is for a time since the first.
+  first = Clock.monotonic()
+  var due = 0s
+  loop {
+    began = Clock.monotonic() - first
+    due = timing.next_due(due, began, pace_of(@show), leeway_of(@show))
+    await sleep(due - began)
+    if not @show.has_next_beat() { break }
     sing(:beat)
-    await sleep(pace_of(@show))
   }
 
   perform(:stop)

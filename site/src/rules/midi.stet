@@ -2,6 +2,7 @@
 import ./chord { Chord }
 import ./note { Note }
 import ./piece { Hold }
+import ./timing
 import ./voices { Changes }
 import ./walk { Walk }
 
@@ -64,7 +65,7 @@ spec fn chord_of(holds: [Hold], i: Int) -> Chord? {
 
 pub fn encode(walk: Walk, is_looping: Bool) -> List<u8> {
   var track = List<u8>(), microseconds = List<u8>()
-  microseconds.put_be32(u32((60_000_000 + walk.tempo / 2) / walk.tempo))
+  microseconds.put_be32(u32(timing.beat_at(walk.tempo).micros()))
   put_event(edit track, 0, set_tempo + microseconds[1..])
   for turn in turns(piece.holds(walk, is_looping)) { put_turn(edit track, turn) }
   put_event(edit track, 0, end_of_track)
