@@ -1,5 +1,5 @@
-import test_tabs { css, open_tab }
-import ./helpers { SilentSpeaker, chord_name, open_and_play, play, singers }
+import test_tabs { BrowserTab, css, open_tab }
+import ./helpers { SilentSpeaker, chord_name, frame_at, open_and_play, play, singers }
 import ./sound/speaker { Speaker }
 
 with test_tabs, Speaker = SilentSpeaker {}
@@ -88,4 +88,32 @@ test "the help says how the way home is chosen" {
   tab = open_and_play("?")
   expect tab.has_text(css("dialog"), "the fewest chords that your walk has already had")
   expect tab.has_text(css("dialog"), "P comes before L, and L before R")
+}
+
+fn expect_tab_to_come_round(tab: BrowserTab) {
+  for _ in 0..4 {
+    tab.press("tab")
+    expect not tab.is_focused(frame_at(2))
+    if tab.is_focused("Choir") { return }
+  }
+
+  expect tab.is_focused("Choir")
+}
+
+test "Tab goes on from a link's notice, and comes round to the first control" {
+  tab = open_tab("/#C-PL")
+  for _ in 0..40 {
+    if not tab.is_focused("Play it") { tab.press("tab") }
+  }
+
+  expect tab.is_focused("Play it")
+  expect_tab_to_come_round(tab)
+}
+
+test "Tab goes on from Share's message too" {
+  tab = open_and_play("p l")
+  tab.click("Share")
+  expect tab.count(css(".toast")) == 1
+  tab.focus(frame_at(2))
+  expect_tab_to_come_round(tab)
 }
