@@ -1,5 +1,5 @@
 import test_tabs { BrowserTab, css, open_tab }
-import ./helpers { SilentSpeaker, chord_name, frame_at, open_and_play, play, singers }
+import ./helpers { SilentSpeaker, chord_name, frame_at, give_tempo, open_and_play, play, singers }
 import ./sound/speaker { Speaker }
 
 with test_tabs, Speaker = SilentSpeaker {}
@@ -116,4 +116,43 @@ test "Tab goes on from Share's message too" {
   expect tab.count(css(".toast")) == 1
   tab.focus(frame_at(2))
   expect_tab_to_come_round(tab)
+}
+
+// The names of the controls that a key stops at, from `first` until it comes round to that again.
+fn stops_of(tab: BrowserTab, key: Str, first: Str) -> List<Text> {
+  tab.focus(first)
+  var stops = List<Text>()
+  for _ in 0..40 {
+    tab.press(key)
+    if tab.is_focused(first) { return stops }
+    if tab.count(css("main :focus")) == 1 { stops.push(tab.name_of(css("main :focus"))) }
+  }
+
+  panic("{key} never comes round")
+}
+
+test "whatever messages show, Tab stops once at each of their buttons, and wherever it did before" {
+  set_time_limit(120s)
+  messages = each("link", "damaged", "share", "tempo", "damaged link share tempo")
+  (key, is_helping) = (each("tab", "shift+tab"), each(false, true))
+  (plain, tab) = (open_and_play("p l"), open_and_play("p l"))
+  for message in messages.words() {
+    match message {
+      "link" => tab.visit("/#C-PL-111-61")
+      "damaged" => tab.visit("/#C-PLX")
+      "share" => tab.click("Share")
+      else => give_tempo(tab, "0")
+    }
+  }
+
+  expect tab.count(css(".toast")) == messages.words().list().size
+  if is_helping {
+    for opened in [plain, tab] { opened.click("Help") }
+  }
+
+  first = if is_helping { "Close" } else { "Choir" }
+  stops = stops_of(tab, key, first)
+  expect stops.filter(name => name is not "Play it" | "Dismiss") == stops_of(plain, key, first)
+  expect stops.count(name => name == "Dismiss") == tab.count(css(".toast"))
+  expect stops.count(name => name == "Play it") == Int(messages.contains("link"))
 }
