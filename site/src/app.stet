@@ -1,4 +1,5 @@
 // Windows in Harmony: an apartment wall whose triangles of windows are chords.
+import browser
 import icons { Icon }
 import widgets/shortcuts
 import widgets/toasts
@@ -36,6 +37,13 @@ fn press(event: KeyEvent) {
   if not event.repeat { commands.run(chosen) }
 }
 
+// When the focus moves on from a message, the list sends it back to where it came from, and the
+// next Tab would bring it there again. If it's dropped first, Tab just goes on from the same place.
+fn let_tab_pass(event: KeyEvent) {
+  if event.key != "Tab" { return }
+  if document.active_element?.as<HTMLElement>() is some(button) { button.blur() }
+}
+
 view Page() {
   <main class="dark" on.keydown={press(event)}>
     <div class="stage" class.hushed={not player.is_singing} class.wide-shot={camera.is_wide}>
@@ -67,7 +75,7 @@ view Page() {
     <Panel/>
     <Reel/>
     if help.is_open { <Help/> }
-    <toasts.ToastList class.over-help={help.is_open}/>
+    <toasts.ToastList class.over-help={help.is_open} on.keydown={let_tab_pass(event)}/>
     <tooltips.Tooltips/>
   </main>
 }

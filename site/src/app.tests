@@ -135,7 +135,10 @@ test "whatever messages show, Tab stops once at each of their buttons, and where
   set_time_limit(120s)
   messages = each("link", "damaged", "share", "tempo", "damaged link share tempo")
   (key, is_helping) = (each("tab", "shift+tab"), each(false, true))
-  (plain, tab) = (open_and_play("p l"), open_and_play("p l"))
+  first = if is_helping { "Close" } else { "Choir" }
+  tab = open_and_play(if is_helping { "p l ?" } else { "p l" })
+  usual = stops_of(tab, key, first)
+  if is_helping { tab.click("Close") }
   for message in messages.words() {
     match message {
       "link" => tab.visit("/#C-PL-111-61")
@@ -146,13 +149,9 @@ test "whatever messages show, Tab stops once at each of their buttons, and where
   }
 
   expect tab.count(css(".toast")) == messages.words().list().size
-  if is_helping {
-    for opened in [plain, tab] { opened.click("Help") }
-  }
-
-  first = if is_helping { "Close" } else { "Choir" }
+  if is_helping { tab.click("Help") }
   stops = stops_of(tab, key, first)
-  expect stops.filter(name => name is not "Play it" | "Dismiss") == stops_of(plain, key, first)
+  expect stops.filter(name => name is not "Play it" | "Dismiss") == usual
   expect stops.count(name => name == "Dismiss") == tab.count(css(".toast"))
   expect stops.count(name => name == "Play it") == Int(messages.contains("link"))
 }
