@@ -3,7 +3,7 @@
 // checks that its frames stay where they're put. The page's clock moves only when it's wound.
 import assert from "node:assert/strict";
 import { withChromium } from "./chromium.mjs";
-import { openStopped } from "./clock.mjs";
+import { openStopped, toggleLoop } from "./clock.mjs";
 import { resize, twoFrames } from "./screens.mjs";
 
 const laptop = { width: 1280, height: 800, isTouch: false };
@@ -45,7 +45,8 @@ async function pass(tab, time) {
 // This runs in the page. It gives the left edge of each frame that's in full view, by its id.
 function framesInView() {
   const film = document.querySelector(".film").getBoundingClientRect();
-  const boxes = [...document.querySelectorAll(".frame")].map((it) => [it.id, it.getBoundingClientRect()]);
+  const frames = [...document.querySelectorAll(".film .frame")];
+  const boxes = frames.map((it) => [it.id, it.getBoundingClientRect()]);
   const seen = boxes.filter(([, box]) => film.left <= box.left && box.right <= film.right);
   return Object.fromEntries(seen.map(([id, box]) => [id, box.left]));
 }
@@ -136,12 +137,106 @@ async function checkDragging(tab, screen, grab) {
   assert.ok(await isLitFrameInView(tab), `after ${grab.name}, the strip doesn't follow again`);
 }
 
+const away = { x: 300, y: 200 };
+
+async function pointAtFrame(tab) {
+  const ids = Object.keys(await tab.run(framesInView));
+  const point = middleOf(await boxOf(tab, `#${ids[2]}`));
+  await mouse(tab, "mouseMoved", point);
+  return point;
+}
+
+async function press(tab, key, windowsVirtualKeyCode) {
+  for (const type of ["rawKeyDown", "keyUp"]) {
+    await tab.send("Input.dispatchKeyEvent", { type, key, windowsVirtualKeyCode });
+  }
+}
+
+// Each way of using the strip begins, and gives what to do every two seconds and how to end.
+const uses = {
+  async "a mouse at rest"(tab) {
+    await pointAtFrame(tab);
+    return { end: () => mouse(tab, "mouseMoved", away) };
+  },
+  async "the wheel"(tab) {
+    const point = await pointAtFrame(tab);
+    const turn = (deltaX, deltaY) =>
+      tab.send("Input.dispatchMouseEvent", { type: "mouseWheel", ...point, deltaX, deltaY });
+    await turn(-100, 0);
+    return { goOn: () => turn(0, 1), end: () => turn(0, 1) };
+  },
+  async "the keys"(tab) {
+    await tab.run(() => document.querySelector("[aria-current=true]").focus());
+    await press(tab, "ArrowLeft", 37);
+    return { goOn: () => press(tab, "Shift", 16), end: () => press(tab, "Shift", 16) };
+  },
+  async "a menu"(tab) {
+    await click(tab, await pointAtFrame(tab));
+    await mouse(tab, "mouseMoved", away);
+    return { end: () => tab.run(() => document.querySelector("[aria-checked=true]").click()) };
+  },
+  async "a held scroll bar"(tab) {
+    const { drag, letGo } = await grabScrollBar(tab);
+    await drag(-10);
+    return { end: letGo };
+  },
+  async "a held finger"(tab) {
+    await tab.send("Emulation.setTouchEmulationEnabled", { enabled: true });
+    const { drag, letGo } = await grabByFinger(tab);
+    for (let i = 0; i < 3; i++) await drag(-30);
+    return { end: async () => void (await drag(0), await letGo()) };
+  },
+};
+
+// A walk at 200 whose frames have these lengths.
+const fast = (lengths) => `C-${"RL".repeat(200).slice(1, lengths.length)}-${lengths}-200`;
+
+// Each of these has played for `from` milliseconds when the strip is first used.
+const plays = {
+  "a replay that adds and drops frames": { link: fast(`${"10000000".repeat(40)}1`) },
+  "a replay that ends": { link: fast(`${"1".repeat(10)}${"0".repeat(120)}1`) },
+  "a loop that comes round": { link: fast(`8${"0".repeat(220)}44`), from: 2500, isLoop: true },
+  "a scene": { link: fast("1".repeat(110)), button: "End credits" },
+};
+
+async function checkUse(tab, use, { link, from = 700, isLoop, button = "Replay" }) {
+  await openStopped(tab, link);
+  if (isLoop) await tab.run(toggleLoop);
+  await tab.run((label) => {
+    [...document.querySelectorAll("button")].find((it) => it.textContent.startsWith(label)).click();
+  }, button);
+  await pass(tab, from);
+  await tab.run(comeToRest);
+  const { goOn, end } = await use(tab);
+  const checkStill = await markFrames(tab);
+  for (let second = 2; second <= 6; second += 2) {
+    await pass(tab, 2000);
+    await checkStill(`after ${second} seconds`);
+    assert.ok(await tab.run(() => !!document.querySelector("[aria-current=true]")), "none is lit");
+    await goOn?.();
+  }
+  await end();
+  await tab.run(twoFrames);
+  await pass(tab, 2900);
+  await checkStill("just under three seconds after it ends");
+  await pass(tab, 200);
+  if (button === "Replay") assert.ok(await isLitFrameInView(tab), "it doesn't follow again");
+  const frames = await tab.run(() => document.querySelectorAll(".film .frame").length);
+  assert.ok(frames <= 200, `it still has ${frames} frames`);
+}
+
 await withChromium(async (inNewTab) => {
   const faults = [];
-  const attempt = (check) => inNewTab(check).catch((fault) => faults.push(fault.message));
-  await attempt(checkPointing);
-  await attempt((tab) => checkDragging(tab, laptop, grabScrollBar));
-  await attempt((tab) => checkDragging(tab, phone, grabByFinger));
+  const attempt = (name, check) =>
+    inNewTab((tab) => check(tab).catch((fault) => faults.push(`${name}: ${fault.message}`)));
+  await attempt("pointing", checkPointing);
+  await attempt("dragging", (tab) => checkDragging(tab, laptop, grabScrollBar));
+  await attempt("dragging", (tab) => checkDragging(tab, phone, grabByFinger));
+  for (const [way, use] of Object.entries(uses)) {
+    for (const [playing, play] of Object.entries(plays)) {
+      await attempt(`${way} in ${playing}`, (tab) => checkUse(tab, use, play));
+    }
+  }
   assert.equal(faults.length, 0, faults.join("\n"));
 });
 console.log("The strip's frames stay where they're put.");
