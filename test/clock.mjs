@@ -9,7 +9,7 @@ export function takeOverClock() {
   let lastId = 1e6;
   performance.now = () => now;
   window.clearTimeout = (id) => timers.delete(id) || clearTimeout(id);
-  window.setTimeout = (ring, delay, ...args) => {
+  window.setTimeout = (ring, delay = 0, ...args) => {
     timers.set(++lastId, { due: now + delay, ring: () => ring(...args) });
     return lastId;
   };

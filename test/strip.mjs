@@ -92,7 +92,7 @@ async function checkPointing(tab) {
   await tab.run(twoFrames);
   assert.equal(await openMenu(tab), "Length of frame 11");
   const checkStill = await markFrames(tab);
-  await pass(tab, 10_000);
+  await pass(tab, 130_000);
   await checkStill("with its menu open");
 }
 
@@ -125,7 +125,7 @@ async function checkDragging(tab, screen, grab) {
   await replay(tab, screen, `C-${"RL".repeat(20)}`);
   const { drag, letGo } = await grab(tab);
   for (let i = 0; i < 8; i++) {
-    await drag(40);
+    await drag(45);
     await pass(tab, 500);
   }
   await letGo();
@@ -215,12 +215,15 @@ async function checkUse(tab, use, { link, from = 700, isLoop, button = "Replay" 
     assert.ok(await tab.run(() => !!document.querySelector("[aria-current=true]")), "none is lit");
     await goOn?.();
   }
+  // A replay that ends while a menu is open leaves the strip where it is, as a scene does.
+  const isReplaying = await tab.run(() => !!document.querySelector(".replaying"));
+  const goesBack = button === "Replay" && (isReplaying || !(await openMenu(tab)));
   await end();
   await tab.run(twoFrames);
   await pass(tab, 2900);
   await checkStill("just under three seconds after it ends");
   await pass(tab, 200);
-  if (button === "Replay") assert.ok(await isLitFrameInView(tab), "it doesn't follow again");
+  if (goesBack) assert.ok(await isLitFrameInView(tab), "it doesn't follow again");
   const frames = await tab.run(() => document.querySelectorAll(".film .frame").length);
   assert.ok(frames <= 200, `it still has ${frames} frames`);
 }

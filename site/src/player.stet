@@ -48,6 +48,7 @@ pub live lit = @show.lit()
 pub live step = @show.step()
 pub live last_move = @show.last_move
 pub live last_cut = @show.last_cut
+pub live is_playing = @show.plan is not :idle
 pub live is_replaying = @show.plan is :replay(_)
 pub live whole_walk = @show.whole_walk()
 pub live can_undo = @show.can_undo()

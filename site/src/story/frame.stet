@@ -5,6 +5,7 @@ import widgets/menus
 import ../player
 import ../rules/chord { Chord }
 import ../rules/timing { Length }
+import ./holding
 
 pub view Frame(
   step: Int,
@@ -37,6 +38,7 @@ pub view Frame(
       </span>
       <span class="length">{length.label}</span>
     }
+    <holding.OpenMenu/>
     for choice in Length.all {
       <menus.RadioItem
         checked={choice == length}

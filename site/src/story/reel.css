@@ -34,6 +34,9 @@ ol { display: flex; flex: none; list-style: none }
 li { display: flex; align-items: center; margin: 0 }
 small, .leader, .earlier, .later { color: var(--faint-ink) }
 small { width: 1.4rem; font-weight: 700; text-align: center }
+
+/* These can go while a finger is on them, and the film would never hear it lift. */
+.earlier, .later { pointer-events: none }
 .earlier { margin-right: 0.6rem }
 .later { margin-left: 0.6rem }
 

@@ -2,30 +2,20 @@
 import page
 import widgets/list_keys
 import ../player
+import ../rules/span { Span }
 import ../rules/walk { Walk }
 import ./frame { Frame }
+import ./holding
 import ./scoring { Scoring }
 import ./tools { Tools }
 
-// A walk can go on all night, so the strip has only this many frames up to the lit one, and in a
-// replay this many after it.
-const most_frames = 100
-
-// The film follows a replay, except while this runs, so that it doesn't move under someone's hand.
-action browse() {
-  restart if running
-
-  if not player.is_replaying { return }
-  await sleep(3s)
-  while page.exists("[role=menu]") { await sleep(1s) }
-}
-
-// When a replay is over, the film goes back to its newest frame.
+// A replay is followed from its start. When it's over, the film goes back to its newest frame.
 task wind_on {
   restart on player.is_replaying
 
-  if player.is_replaying or page.exists("[role=menu]") { return }
-  browse.stop()
+  if player.is_replaying { return holding.let_go() }
+  if page.exists("[role=menu]") { return }
+  await until not holding.is_held
   Window.scroll("film", 0, 0)
 }
 
@@ -45,20 +35,27 @@ pub view Reel() {
     <div
       id="film"
       class="film"
-      class.following={player.is_replaying and not browse.running}
+      class.following={player.is_replaying and not holding.is_held}
       tabindex="0"
       role="group"
       aria-label="The chords so far"
       on.keydown={
-        browse()
+        holding.use_film()
         if event.key is "ArrowLeft" | "ArrowRight" { event.stop_propagation() }
       }
-      on.pointerdown={browse()}
-      on.pointermove={browse()}
-      on.wheel={browse()}
+      on.pointerdown={holding.hear_press(true)}
+      on.pointermove={holding.hear_move(event)}
+      on.pointerup={holding.hear_press(false)}
+      on.pointerleave={holding.hear_leave()}
+      on.touchstart={holding.hear_touch(true)}
+      on.touchend={holding.hear_touch(false)}
+      on.touchcancel={holding.hear_touch(false)}
+      on.wheel={holding.hear_wheel()}
     >
-      if player.whole_walk is some(walk) and player.step is some(lit_step) {
-        <Frames walk={walk} lit_step={lit_step}/>
+      if player.whole_walk is some(walk)
+          and player.step is some(lit_step)
+          and holding.shown is some(shown) {
+        <Frames walk={walk} lit_step={lit_step} shown={shown}/>
       } else {
         <p class="leader">"Each chord that you visit will leave a frame here."</p>
       }
@@ -66,9 +63,8 @@ pub view Reel() {
   </section>
 }
 
-view Frames(walk: Walk, lit_step: Int) {
-  first = max(0, lit_step + 1 - most_frames)
-  end = min(walk.triangles.size, lit_step + 1 + most_frames)
+view Frames(walk: Walk, lit_step: Int, shown: Span) {
+  (first, end) = (shown.first, shown.end)
 
   <ol class.replaying={player.is_replaying}>
     if first > 0 { <li class="earlier">"{first.with_commas()} earlier"</li> }
