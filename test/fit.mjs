@@ -3,7 +3,9 @@
 // the camera's slack, with its messages piled up, and after a replay's longest cut.
 import assert from "node:assert/strict";
 import { withChromium } from "./chromium.mjs";
-import { countClear, holdStill, replayLongestCut, resize, screens, twoFrames } from "./screens.mjs";
+import {
+  buttonsOutOfReach, countClear, holdStill, replayLongestCut, resize, screens, twoFrames,
+} from "./screens.mjs";
 
 // The first P lights C major. The others go on past the end of a scene, so they also have the
 // longest kind of notice, with a triangle of each kind at each corner.
@@ -39,21 +41,6 @@ async function pileUpMessages() {
     else await give(step);
     while (messages() === before) await new Promise(requestAnimationFrame);
   }
-}
-
-// This runs in the page. It names each of these controls that a finger would miss in the middle or
-// near an edge.
-function buttonsOutOfReach(selector) {
-  const spots = [[0.5, 0.5], [0.1, 0.5], [0.9, 0.5], [0.5, 0.1], [0.5, 0.9]];
-  const isInReach = (button) => {
-    const { x, y, width, height } = button.getBoundingClientRect();
-    return spots.every(([across, down]) =>
-      button.contains(document.elementFromPoint(x + across * width, y + down * height)),
-    );
-  };
-  return [...document.querySelectorAll(selector)]
-    .filter((button) => !isInReach(button))
-    .map((button) => button.ariaLabel ?? button.textContent);
 }
 
 async function findFaultsOfMessages(tab) {

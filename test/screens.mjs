@@ -1,4 +1,4 @@
-// The screens that the page has to fit, for fit.mjs and wide.mjs.
+// The screens that the page has to fit, and ways to look at it on them.
 
 // Phones and tablets both ways up, windows on half a screen, laptops and monitors.
 const sizes = `320x568 390x700 390x844 640x360 667x375 740x360 844x390 600x900 768x1024 800x1280
@@ -9,7 +9,7 @@ const sizes = `320x568 390x700 390x844 640x360 667x375 740x360 844x390 600x900 7
 // The buttons are larger on a touch screen.
 const touchSizes = "320x568 360x700 390x844 640x360 740x360 844x390 800x1280 1194x834";
 
-const parse = (list, isTouch) =>
+export const parse = (list, isTouch) =>
   list.split(/\s+/).map((size) => {
     const [width, height] = size.split("x").map(Number);
     return { width, height, isTouch, name: isTouch ? `${size} by touch` : size };
@@ -28,6 +28,21 @@ export function countClear(selector) {
     stage.left <= left && right <= stage.right && stage.top <= top && bottom <= stage.bottom;
   const isClear = (box) => isOnStage(box) && !covers.some((cover) => overlap(box, cover));
   return boxesOf(selector).filter(isClear).length;
+}
+
+// This runs in the page. It names each of these controls that a finger would miss in the middle or
+// near an edge.
+export function buttonsOutOfReach(selector) {
+  const spots = [[0.5, 0.5], [0.1, 0.5], [0.9, 0.5], [0.5, 0.1], [0.5, 0.9]];
+  const isInReach = (button) => {
+    const { x, y, width, height } = button.getBoundingClientRect();
+    return spots.every(([across, down]) =>
+      button.contains(document.elementFromPoint(x + across * width, y + down * height)),
+    );
+  };
+  return [...document.querySelectorAll(selector)]
+    .filter((button) => !isInReach(button))
+    .map((button) => button.ariaLabel ?? button.textContent);
 }
 
 export async function holdStill(tab) {
