@@ -41,9 +41,10 @@ body { background: var(--night); color: var(--ink) }
 .note-10 { --hue: 15 }
 .note-11 { --hue: 45 }
 
+/* In a very short window the wall keeps this much height, and the page scrolls to the film. */
 main {
   display: grid;
-  grid-template: "stage panel" minmax(0, 1fr) "reel reel" auto / minmax(0, 1fr) 23rem;
+  grid-template: "stage panel" minmax(13.25rem, 1fr) "reel reel" auto / minmax(0, 1fr) 23rem;
   height: 100dvh;
 }
 
@@ -55,7 +56,7 @@ main {
  */
 .stage.wide-shot {
   display: grid;
-  grid-template: auto minmax(6rem, 1fr) minmax(var(--foot, 7.7rem), auto) / minmax(8rem, 1fr);
+  grid-template: auto minmax(4rem, 1fr) minmax(var(--foot, 7.7rem), auto) / minmax(8rem, 1fr);
 }
 
 /* The wall fades into the dark at its edges. */
@@ -113,8 +114,8 @@ h2 {
   .stage { --foot: 6.3rem }
 }
 
-/* On a phone the wall stays in view while the controls scroll under it. */
-@media (width < 50rem) and (orientation: portrait) {
+/* On a phone, or with no room for the panel beside it, the wall stays in view above the controls. */
+@media (width < 50rem) and (orientation: portrait), (width < 40rem) and (height >= 31.25rem) {
   main { display: block; height: auto }
   .stage { position: sticky; top: 0; z-index: 2; height: 56svh; background: var(--night) }
   .stage-controls { margin: 0.3rem 0.3rem 0 0; padding: 0.2rem }
@@ -125,6 +126,28 @@ h2 {
 @media (height < 30rem) {
   .stage { --foot: 4.4rem }
   .stage-controls { margin: 0 0 -0.4rem; scale: 0.8; transform-origin: top right }
+}
+
+/* The close view keeps its singers clear of the controls' height, and the longest subtitles'. */
+.stage > * { --controls: 4.1rem; --words: 6.8rem }
+
+@container (width < 50rem) { .stage > * { --words: 8.3rem } }
+@container (width < 33rem) { .stage > * { --words: 9.9rem } }
+
+@media (width < 50rem), (height < 36rem) {
+  .stage > * { --words: 5.5rem }
+  @container (21rem <= width < 23rem) { .stage > * { --words: 6.2rem } }
+}
+
+@media (width < 50rem) and (orientation: portrait), (width < 40rem) and (height >= 31.25rem) {
+  .stage > * { --controls: 3.5rem }
+}
+
+@media (height < 30rem) { .stage > * { --controls: 2.7rem } }
+
+@container (width < 21rem) or (height < 18rem) {
+  .stage > * { --controls: 2.7rem }
+  @media (height < 30rem) { .stage > * { --controls: 1.9rem } }
 }
 
 @media (prefers-reduced-motion: reduce) {

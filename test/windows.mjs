@@ -106,14 +106,14 @@ async function findFaultsOfLink(tab, link) {
   return findFaults(tab, link, smallWindows);
 }
 
-// Each of these ends with the longest subtitle and notice. They leave a triangle of each kind at
-// the top and the bottom of the camera's slack. The last has the widest way home.
+// The cuts have the longest subtitle and notice. The next two leave the light at the top and the
+// bottom of the camera's slack, with a notice, and the last has the widest way home.
 const crowdedWalks = {
   "a cut to a major chord": (tab) => tab.run(replayLongestCut, `Gbm-P${"RL".repeat(12)}`),
   "a cut to a minor chord": (tab) => tab.run(replayLongestCut, `Db-P${"RL".repeat(12)}`),
   "a walk up": (tab) => playByHand(tab, "C", "lplplplp"),
   "a walk down": (tab) => playByHand(tab, "Cm", "rprprprp"),
-  "a walk that's far from home": (tab) => playByHand(tab, "Abm-PLRLRRLRLRLRLRLRLRLRLRLRLR", "l"),
+  "a walk that's far from home": (tab) => playByHand(tab, "Abm-PLRL", "r"),
 };
 
 async function playByHand(tab, link, keys) {

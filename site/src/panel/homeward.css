@@ -8,6 +8,7 @@
   border: 1px solid #8fe8d640;
   border-radius: 0.7rem;
   background: #1b2348;
+  container-type: inline-size;
 }
 
 header { display: flex; align-items: center; justify-content: space-between; height: 1.3rem }
@@ -28,6 +29,15 @@ li span {
 li:last-child span { border-style: solid; background: var(--homeward); color: var(--night); font-weight: 700 }
 
 .buttons { display: flex; gap: 0.4rem }
+.buttons button { padding-inline: 0.5rem }
 .go { flex: 1; border-color: transparent; background: var(--homeward); color: var(--night) }
 .go:hover:enabled { filter: brightness(1.1) }
 .go:disabled { background: #8fe8d626; color: var(--homeward) }
+
+/* In the narrowest box, five flips with long names need smaller print, and so do the buttons. */
+@container (width < 17.5rem) {
+  .way { gap: 0.15rem }
+  li { gap: 0.1rem }
+  li span { min-width: 1.7rem; padding: 0 0.2rem; font-size: 0.85rem }
+  .buttons button { padding-inline: 0.3rem; font-size: 0.8125rem }
+}

@@ -70,7 +70,7 @@ h1 i { color: var(--gold) }
 
 kbd { border-color: #ffffff55; color: var(--ink); font-weight: 700 }
 
-@media (width < 50rem) and (orientation: portrait), (height < 44rem) {
+@media (width < 50rem) and (orientation: portrait), (width < 40rem) and (height >= 31.25rem), (height < 44rem) {
   .panel { gap: 0.6rem; padding: 0.6rem 1rem 1rem; background-position-y: -5rem, bottom, top }
   h1, .lead { font-size: 1.1rem }
   .chord-name { height: 2.4rem; font-size: 2rem; line-height: 2.4rem }
@@ -79,6 +79,6 @@ kbd { border-color: #ffffff55; color: var(--ink); font-weight: 700 }
   .welcome button { grid-row: 2 }
 }
 
-@media (width < 50rem) and (orientation: portrait) {
+@media (width < 50rem) and (orientation: portrait), (width < 40rem) and (height >= 31.25rem) {
   .panel { padding-bottom: 5rem; border: 0 }
 }

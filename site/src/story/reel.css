@@ -45,7 +45,7 @@ small { width: 1.4rem; font-weight: 700; text-align: center }
   .reel { grid-template-areas: "header header" "film scoring" }
 }
 
-@media (width < 50rem) and (orientation: portrait) {
+@media (width < 50rem) and (orientation: portrait), (width < 40rem) and (height >= 31.25rem) {
   .reel { grid-template-areas: "header header" "scoring scoring" "film film" }
 }
 

@@ -2,7 +2,7 @@
 .replay { min-width: 5.6rem }
 
 @media (width < 40rem) {
-  .tools { flex: 100%; justify-content: space-between; gap: 0 }
+  .tools { flex: 100%; flex-wrap: wrap; justify-content: space-between; gap: 0 }
   button { padding-inline: 0.3rem }
   .replay { min-width: 4.6rem }
 }
