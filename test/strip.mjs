@@ -24,6 +24,9 @@ async function click(tab, point) {
   await mouse(tab, "mouseReleased", point);
 }
 
+const wheel = (tab, point, deltaX, deltaY) =>
+  tab.send("Input.dispatchMouseEvent", { type: "mouseWheel", ...point, deltaX, deltaY });
+
 const touch = (tab, type, ...touchPoints) =>
   tab.send("Input.dispatchTouchEvent", { type, touchPoints });
 
@@ -78,6 +81,8 @@ async function replay(tab, screen, link) {
   await tab.run(() => scrollTo(0, document.body.scrollHeight));
   await tab.run(comeToRest);
 }
+
+const tally = (tab) => tab.run(() => document.querySelector(".tally").textContent);
 
 const openMenu = (tab) => tab.run(() => document.querySelector("[role=menu]")?.ariaLabel);
 
@@ -160,10 +165,8 @@ const uses = {
   },
   async "the wheel"(tab) {
     const point = await pointAtFrame(tab);
-    const turn = (deltaX, deltaY) =>
-      tab.send("Input.dispatchMouseEvent", { type: "mouseWheel", ...point, deltaX, deltaY });
-    await turn(-100, 0);
-    return { goOn: () => turn(0, 1), end: () => turn(0, 1) };
+    await wheel(tab, point, -100, 0);
+    return { goOn: () => wheel(tab, point, 0, 1), end: () => wheel(tab, point, 0, 1) };
   },
   async "the keys"(tab) {
     await tab.run(() => document.querySelector("[aria-current=true]").focus());
@@ -228,6 +231,38 @@ async function checkUse(tab, use, { link, from = 700, isLoop, button = "Replay" 
   assert.ok(frames <= 200, `it still has ${frames} frames`);
 }
 
+async function checkFlipWhileScrolledBack(tab) {
+  await openStopped(tab, `C-${"RL".repeat(20)}`);
+  const point = middleOf(await boxOf(tab, ".film"));
+  await wheel(tab, point, -9999, 0);
+  await tab.run(comeToRest);
+  assert.ok("frame-0" in (await tab.run(framesInView)), "the strip isn't at its start");
+  await tab.run(() => give("p"));
+  await pass(tab, 5000);
+  assert.equal(await tally(tab), "41 flips · 24 of 24 chords");
+  assert.ok(!(await isLitFrameInView(tab)), "the strip has gone to the lit frame");
+  assert.ok("frame-2" in (await tab.run(framesInView)), "frame 3 is out of view");
+}
+
+// The light jumps after six seconds, over more frames than a strip that's in use will add.
+async function checkFarJump(tab) {
+  await replay(tab, laptop, `C-${"RL".repeat(400)}-4${"0".repeat(799)}8-40`);
+  await mouse(tab, "mouseMoved", middleOf(await boxOf(tab, "#frame-2")));
+  const checkStill = await markFrames(tab);
+  const checkWaiting = async (when) => {
+    await checkStill(when);
+    assert.equal(await tally(tab), "800 flips · 24 of 24 chords");
+    assert.ok(await tab.run(() => !document.querySelector("[aria-current=true]")), "one is lit");
+  };
+  await pass(tab, 7500);
+  await checkWaiting("after the jump");
+  await mouse(tab, "mouseMoved", away);
+  await pass(tab, 2000);
+  await checkWaiting("two seconds after the mouse leaves");
+  await pass(tab, 2500);
+  assert.ok(await isLitFrameInView(tab), "it doesn't follow again");
+}
+
 await withChromium(async (inNewTab) => {
   const faults = [];
   const attempt = (name, check) =>
@@ -235,6 +270,8 @@ await withChromium(async (inNewTab) => {
   await attempt("pointing", checkPointing);
   await attempt("dragging", (tab) => checkDragging(tab, laptop, grabScrollBar));
   await attempt("dragging", (tab) => checkDragging(tab, phone, grabByFinger));
+  await attempt("a flip by hand", checkFlipWhileScrolledBack);
+  await attempt("a far jump", checkFarJump);
   for (const [way, use] of Object.entries(uses)) {
     for (const [playing, play] of Object.entries(plays)) {
       await attempt(`${way} in ${playing}`, (tab) => checkUse(tab, use, play));

@@ -44,6 +44,22 @@ test "the longest way home fits a narrow phone, and the whole panel fits a small
   expect not tab.bounding_box("End credits").overlaps(tab.bounding_box(css(".reel")))
 }
 
+test "the panel is below the wall in a narrow or an upright window, and beside it in a wider one" {
+  set_time_limit(120s)
+  tab = open_tab("/#C-PL")
+  for (width, height) in [(639, 500), (799, 900)] {
+    tab.resize(width, height)
+    (stage, panel) = (tab.bounding_box(css(".stage")), tab.bounding_box(css(".panel")))
+    expect panel.x == stage.x and panel.y == stage.y + stage.height
+  }
+
+  for (width, height) in [(640, 500), (800, 900)] {
+    tab.resize(width, height)
+    (stage, panel) = (tab.bounding_box(css(".stage")), tab.bounding_box(css(".panel")))
+    expect panel.x == stage.x + stage.width and panel.y == stage.y
+  }
+}
+
 test "on a phone, a link's notice leaves the controls on the wall free" {
   set_time_limit(120s)
   tab = open_blank_tab()

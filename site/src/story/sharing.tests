@@ -1,5 +1,5 @@
 import test_tabs { css, open_tab, wait }
-import ../helpers { SilentSpeaker, frames, open_and_play, play, singers }
+import ../helpers { SilentSpeaker, frames, lengths, open_and_play, play, singers, voices_stopped }
 import ../sound/speaker { Speaker }
 
 with test_tabs, Speaker = SilentSpeaker {}
@@ -22,6 +22,16 @@ test "a link opens its walk in silence, and offers to play it" {
   expect tab.is_visible("The villain sweeps in.")
   tab.click("Undo")
   expect frames(tab) == ""
+}
+
+test "a link that lands next door shows that handoff in silence, and one Undo takes all of it back" {
+  tab = open_and_play("")
+  tab.visit("/#C-LRPLR-211114-90")
+  expect Speaker.start.calls.size == 3 and voices_stopped() == [0, 4, 7]
+  expect tab.texts(css(".subtitle"))
+    == ["C and G keep singing. E hands off to E♭, one semitone down."]
+  tab.click("Undo")
+  expect frames(tab) == "C" and lengths(tab) == "1 beat" and tab.value("Tempo") == "60"
 }
 
 test "a reload keeps the walk, though it has gone on since it was shared" {

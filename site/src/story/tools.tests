@@ -1,7 +1,7 @@
 import test_tabs { BrowserTab, css, open_tab, wait }
 import ../helpers {
-  SilentSpeaker, chord_name, frames, open_and_play, play, singers, tile, voices_started,
-  voices_stopped,
+  SilentSpeaker, chord_name, frames, give_length, lengths, open_and_play, play, singers, tile,
+  voices_started, voices_stopped,
 }
 import ../sound/speaker { Speaker }
 
@@ -15,6 +15,13 @@ test "Undo takes back a flip at a time, and at last puts the lights out" {
   play(tab, "ctrl+z ctrl+z")
   expect singers(tab) == "" and tab.is_disabled("Undo")
   expect Speaker.stop.calls.size == Speaker.start.calls.size
+}
+
+test "Undo keeps the last thousand steps" {
+  set_time_limit(5m)
+  tab = open_and_play("p ".repeat(1005) + "backspace ".repeat(1000))
+  expect tab.texts(css(".tally")) == ["5 flips · 2 of 24 chords"]
+  expect chord_name(tab) == "C minor" and tab.is_disabled("Undo")
 }
 
 test "Undo tells the handoff that's heard, which is the last flip's in reverse" {
@@ -218,4 +225,50 @@ test "a walk home sings every flip at its own pace, whatever the lengths and the
   expect chord_name(tab) == "E minor"
   wait(20ms)
   expect chord_name(tab) == "C major" and voices_started() == "4:0 7:0 11:0 0:1"
+}
+
+test "Make this home ends a replay, and Undo brings back the part that was heard and then the rest" {
+  tab = replay_link("C-PLR-4444-120")
+  wait(2.5s)
+  expect chord_name(tab) == "C minor"
+  tab.click("Make this home")
+  expect tab.is_visible("Replay") and frames(tab) == "Cm"
+  expect lengths(tab) == "1 beat" and tab.value("Tempo") == "60"
+  tab.click("Undo")
+  expect frames(tab) == "C P Cm"
+  expect lengths(tab) == "4 beats, 4 beats" and tab.value("Tempo") == "120"
+  tab.click("Undo")
+  expect frames(tab) == "C P Cm L A♭ R Fm"
+  expect lengths(tab) == "4 beats, 4 beats, 4 beats, 4 beats" and tab.value("Tempo") == "120"
+}
+
+test "a walk home, a walk to a triangle or a scene keeps the passing frame that it branches from" {
+  set_time_limit(120s)
+  way = each("home", "triangle", "scene")
+  tab = replay_link("C-LPR-2818-120")
+  wait(1.5s)
+  give_length(tab, 1, "passing")
+  expect chord_name(tab) == "E minor"
+  match way {
+    "home" => tab.press("h")
+    "triangle" => tab.click(tile("0,0,major"))
+    else => tab.click("End credits")
+  }
+
+  expect frames(tab) == if way == "scene" { "C L Em R G" } else { "C L Em L C" }
+  expect lengths(tab) == "2 beats, passing, 1 beat" and tab.value("Tempo") == "120"
+}
+
+test "a cut's subtitle stays through Mute and a new tempo, but not through Undo" {
+  tab = replay_link("C-LP-402-120")
+  wait(4s)
+  cut = "C major to E major, by L P. E keeps singing."
+  expect tab.is_visible("Replay") and tab.texts(css(".subtitle")) == [cut]
+  tab.press("m")
+  expect tab.texts(css(".subtitle")) == [cut]
+  tab.click("Faster")
+  expect tab.value("Tempo") == "121" and tab.texts(css(".subtitle")) == [cut]
+  tab.click("Undo")
+  expect tab.value("Tempo") == "120"
+  expect tab.texts(css(".subtitle")) == ["E, G♯ and B light up. Flip them with P, L or R."]
 }
