@@ -1,10 +1,10 @@
 #!/usr/bin/env node
 // Films the built page's replays in slow motion, and checks that the wall keeps its brightness.
 import assert from "node:assert/strict";
-import { withChromium } from "./chromium.mjs";
-import { openStopped, toggleLoop } from "./clock.mjs";
-import { dice } from "./dice.mjs";
-import { resize, twoFrames } from "./screens.mjs";
+import { withChromium } from "./support/chromium.mjs";
+import { openStopped, toggleLoop } from "./support/clock.mjs";
+import { dice } from "./support/dice.mjs";
+import { resize, twoFrames } from "./support/screens.mjs";
 
 // The light's own fold, and the colors of different chords, change it by up to a tenth on a phone.
 const mostChange = 0.15;

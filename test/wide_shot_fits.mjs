@@ -1,8 +1,8 @@
 #!/usr/bin/env node
 // Checks what the built page's wide shot has in view, on screens of every shape.
 import assert from "node:assert/strict";
-import { withChromium } from "./chromium.mjs";
-import { countClear, holdStill, replayLongestCut, resize, screens, twoFrames } from "./screens.mjs";
+import { withChromium } from "./support/chromium.mjs";
+import { countClear, holdStill, replayLongestCut, resize, screens, twoFrames } from "./support/screens.mjs";
 
 // On these the frame is at its flattest.
 const shortScreens = screens.filter(({ height }) => height <= 600);

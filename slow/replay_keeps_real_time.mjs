@@ -1,9 +1,9 @@
 #!/usr/bin/env node
 // Times a loop of the built page by the real clock, with its sound on. It needs a quiet machine.
 import assert from "node:assert/strict";
-import { withChromium } from "../test/chromium.mjs";
-import { replayAndLog, toggleLoop } from "../test/clock.mjs";
-import { resize } from "../test/screens.mjs";
+import { withChromium } from "../test/support/chromium.mjs";
+import { replayAndLog, toggleLoop } from "../test/support/clock.mjs";
+import { resize } from "../test/support/screens.mjs";
 
 const devices = [
   { name: "a laptop", width: 1280, height: 800, isTouch: false, slowdown: 1, mostOff: 100 },

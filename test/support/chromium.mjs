@@ -1,4 +1,4 @@
-// Opens the built page in Chromium, for the scripts beside this file.
+// Opens the built page in Chromium, for the scripts in test/ and slow/.
 import { spawn } from "node:child_process";
 import { once } from "node:events";
 import { mkdtemp, readFile, rm } from "node:fs/promises";

@@ -1,10 +1,10 @@
 #!/usr/bin/env node
 // Checks when each frame of the built page's replays begins, by a clock whose timers ring late.
-// slow/tempo.mjs does the same by the real one.
+// slow/replay_keeps_real_time.mjs does the same by the real one.
 import assert from "node:assert/strict";
-import { withChromium } from "./chromium.mjs";
-import { openStopped, replayAndLog, toggleLoop } from "./clock.mjs";
-import { dice } from "./dice.mjs";
+import { withChromium } from "./support/chromium.mjs";
+import { openStopped, replayAndLog, toggleLoop } from "./support/clock.mjs";
+import { dice } from "./support/dice.mjs";
 
 // A timer counts in whole milliseconds.
 function assertBegins(found, frame, at, where) {

@@ -2,7 +2,7 @@
 // Takes pictures of the built page in Chromium, and checks the lights and lines in their pixels.
 // A window is known by its nameplate, and not by the class that's meant to light it.
 import assert from "node:assert/strict";
-import { withChromium } from "./chromium.mjs";
+import { withChromium } from "./support/chromium.mjs";
 
 // Keys to press, and the notes that should then be lit. Together they have all twelve.
 const chords = [

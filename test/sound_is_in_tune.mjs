@@ -3,7 +3,7 @@
 // pitches in the recording. The page is given an offline audio context, so the result doesn't
 // depend on how fast this machine is.
 import assert from "node:assert/strict";
-import { withChromium } from "./chromium.mjs";
+import { withChromium } from "./support/chromium.mjs";
 
 const rate = 22050;
 const names = "C Db D Eb E F Gb G Ab A Bb B".split(" ");

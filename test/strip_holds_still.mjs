@@ -2,9 +2,9 @@
 // Uses the built page's film strip with a real mouse, finger and keyboard while the page plays, and
 // checks that its frames stay where they're put. The page's clock moves only when it's wound.
 import assert from "node:assert/strict";
-import { withChromium } from "./chromium.mjs";
-import { openStopped, toggleLoop } from "./clock.mjs";
-import { resize, twoFrames } from "./screens.mjs";
+import { withChromium } from "./support/chromium.mjs";
+import { openStopped, toggleLoop } from "./support/clock.mjs";
+import { resize, twoFrames } from "./support/screens.mjs";
 
 const laptop = { width: 1280, height: 800, isTouch: false };
 const phone = { width: 390, height: 844, isTouch: true };

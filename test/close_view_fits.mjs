@@ -2,10 +2,10 @@
 // Checks what's in view on screens of every shape: with the built page's light at each corner of
 // the camera's slack, with its messages piled up, and after a replay's longest cut.
 import assert from "node:assert/strict";
-import { withChromium } from "./chromium.mjs";
+import { withChromium } from "./support/chromium.mjs";
 import {
   buttonsOutOfReach, countClear, holdStill, replayLongestCut, resize, screens, twoFrames,
-} from "./screens.mjs";
+} from "./support/screens.mjs";
 
 // The first P lights C major. The others go on past the end of a scene, so they also have the
 // longest kind of notice, with a triangle of each kind at each corner.

@@ -1,11 +1,11 @@
 #!/usr/bin/env node
 // Checks that the built page fits windows that aren't the shape of any screen.
 import assert from "node:assert/strict";
-import { withChromium } from "./chromium.mjs";
-import { dice } from "./dice.mjs";
+import { withChromium } from "./support/chromium.mjs";
+import { dice } from "./support/dice.mjs";
 import {
   buttonsOutOfReach, countClear, holdStill, parse, replayLongestCut, resize, twoFrames,
-} from "./screens.mjs";
+} from "./support/screens.mjs";
 
 // For a closer search, give a larger number after the script's name.
 const drawsPerWalk = Number(process.argv[2] ?? 16);
