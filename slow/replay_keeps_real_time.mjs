@@ -1,13 +1,16 @@
 #!/usr/bin/env node
-// Times a loop of the built page by the real clock, with its sound on. It needs a quiet machine.
+// Times a hundred chords of a loop by the real clock, with the sound on, and again as a phone whose
+// processor is slowed four times. It needs a quiet machine, so the gate doesn't run it. The phone's
+// run fails if a chord is ever drawn a beat late, since the page then falls behind for good.
 import assert from "node:assert/strict";
 import { withChromium } from "../test/support/chromium.mjs";
-import { replayAndLog, toggleLoop } from "../test/support/clock.mjs";
-import { resize } from "../test/support/screens.mjs";
+import { replayAndLog } from "../test/support/clock.mjs";
+import { toggleLoop } from "../test/support/page.mjs";
+import { laptop, phone, resize } from "../test/support/screens.mjs";
 
 const devices = [
-  { name: "a laptop", width: 1280, height: 800, isTouch: false, slowdown: 1, mostOff: 100 },
-  { name: "a phone", width: 390, height: 844, isTouch: true, slowdown: 4, mostOff: 300 },
+  { ...laptop, name: "a laptop", slowdown: 1, mostOff: 100 },
+  { ...phone, name: "a phone", slowdown: 4, mostOff: 300 },
 ];
 
 async function timeLoop(tab, device) {
@@ -18,7 +21,7 @@ async function timeLoop(tab, device) {
     location.hash = "C-PLPLPL-1111111-200";
     await new Promise((resolve) => setTimeout(resolve, 2000));
   });
-  await tab.run(toggleLoop);
+  await toggleLoop(tab);
   await tab.run(replayAndLog);
   const { frame, at } = await tab.run(async () => {
     while (begun.length <= 100) await new Promise((resolve) => setTimeout(resolve, 500));

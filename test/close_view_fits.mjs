@@ -1,11 +1,13 @@
 #!/usr/bin/env node
-// Checks what's in view on screens of every shape: with the built page's light at each corner of
-// the camera's slack, with its messages piled up, and after a replay's longest cut.
+// Checks that the close view has the three singers in full view, on thirty-one sizes of screen and
+// eight touch screens, and a namesake too on the large ones. It tries the light at each corner of
+// the camera's slack. It also checks that a pile of messages hides no singer and no control on the
+// wall, that the longest cut's subtitle hides no singer, and that a frame, its menu, the tempo,
+// Loop and Save MIDI can be tapped.
 import assert from "node:assert/strict";
-import { withChromium } from "./support/chromium.mjs";
-import {
-  buttonsOutOfReach, countClear, holdStill, replayLongestCut, resize, screens, twoFrames,
-} from "./support/screens.mjs";
+import { assertNoFaults, checkReach, countClear, faultsOnScreens } from "./support/fitting.mjs";
+import { openLink, play, replayToCut, twoPaints, withLongestCut } from "./support/page.mjs";
+import { screens } from "./support/screens.mjs";
 
 // The first P lights C major. The others go on past the end of a scene, so they also have the
 // longest kind of notice, with a triangle of each kind at each corner.
@@ -15,20 +17,13 @@ const walks = ["p", ...corners, ...corners.map((keys) => keys + keys[2])];
 // Namesakes are three floors apart, and only a laptop's screen has room for that.
 const hasRoomForNamesakes = ({ width, height }) => width >= 1200 && width >= 1.25 * height;
 
-async function findFaults(tab, walk) {
-  await holdStill(tab);
-  for (const key of walk.trim().split(" ")) await tab.run((it) => give(it), key);
-
-  const faults = [];
-  for (const screen of screens) {
-    await resize(tab, screen);
-    const report = (fault) => faults.push(`at ${screen.name}, after ${walk.trim()}, ${fault}`);
-    if ((await tab.run(countClear, ".window.singing")) !== 3) report("a singer is hidden");
+async function findFaultsOfWalk(tab, walk) {
+  await play(tab, walk);
+  return faultsOnScreens(tab, screens, `after ${walk.trim()}`, async (report, screen) => {
     if (hasRoomForNamesakes(screen) && (await tab.run(countClear, ".window.glowing")) === 0) {
       report("no namesake is in view");
     }
-  }
-  return faults;
+  });
 }
 
 // This runs in the page. It brings up a message of each kind, and stops their timers.
@@ -43,59 +38,38 @@ async function pileUpMessages() {
   }
 }
 
-async function findFaultsOfMessages(tab) {
-  await holdStill(tab);
+async function findFaultsOfMessages(tab, isScrolled) {
   await tab.run(pileUpMessages);
-
-  const faults = [];
-  for (const screen of screens) {
-    await resize(tab, screen);
-    const report = (fault) => faults.push(`at ${screen.name}, with messages up, ${fault}`);
-    for (const scroll of [screen.height, 0]) {
-      await tab.run((top) => scrollTo(0, top), scroll);
-      const missed = await tab.run(buttonsOutOfReach, ".stage button, .toast button");
-      if (missed.length > 0) report(`these can't be tapped: ${missed.join(", ")}`);
-      if ((await tab.run(countClear, ".window.singing")) !== 3) report("a singer is hidden");
-    }
-  }
-  return faults;
+  const situation = `with messages up${isScrolled ? ", scrolled down" : ""}`;
+  return faultsOnScreens(tab, screens, situation, async (report, screen) => {
+    await tab.run((top) => scrollTo(0, top), isScrolled ? screen.height : 0);
+    await checkReach(tab, report, ".stage button, .toast button");
+  });
 }
 
 // The cut goes all round End credits, for the sake of its notice.
-async function findFaultsOfCutting(tab, start) {
-  await holdStill(tab);
-  await tab.run(replayLongestCut, `${start}${"RL".repeat(12)}`);
-  await tab.run(() => document.querySelector(".toast [aria-label=Dismiss]").click());
+async function findFaultsOfCut(tab, start) {
+  await openLink(tab, withLongestCut(`${start}${"RL".repeat(12)}`));
+  await replayToCut(tab);
+  const controls = ".tools button, .scoring :is(button, input, label), [aria-current=true]";
+  const toggleMenu = () => tab.run(() => document.querySelector("[aria-current=true]").click());
 
-  const faults = [];
-  for (const screen of screens) {
-    await resize(tab, screen);
-    const report = (fault) => faults.push(`at ${screen.name}, after a cut from ${start}, ${fault}`);
-    const check = async (selector) => {
-      await tab.run(twoFrames);
-      const missed = await tab.run(buttonsOutOfReach, selector);
-      if (missed.length > 0) report(`these can't be tapped: ${missed.join(", ")}`);
-    };
-    const toggleMenu = () => tab.run(() => document.querySelector("[aria-current=true]").click());
-
+  return faultsOnScreens(tab, screens, `after a cut from ${start}`, async (report) => {
     await tab.run(() => scrollTo(0, document.body.scrollHeight));
-    await check(".tools button, .scoring :is(button, input, label), [aria-current=true]");
+    await tab.run(twoPaints);
+    await checkReach(tab, report, controls);
     await toggleMenu();
-    await check("[role=menuitemradio]:enabled");
+    await tab.run(twoPaints);
+    await checkReach(tab, report, "[role=menuitemradio]:enabled");
     assert.equal(await tab.run(() => document.querySelectorAll("[role=menuitemradio]").length), 5);
     await toggleMenu();
-    if ((await tab.run(countClear, ".window.singing")) !== 3) report("a singer is hidden");
     if (await tab.run(() => document.body.scrollWidth > innerWidth)) report("the page is too wide");
-  }
-  return faults;
+  });
 }
 
-await withChromium(async (inNewTab) => {
-  const faults = await inNewTab(findFaultsOfMessages);
-  for (const start of ["Gbm-P", "Db-P"]) {
-    faults.push(...(await inNewTab((tab) => findFaultsOfCutting(tab, start))));
-  }
-  for (const walk of walks) faults.push(...(await inNewTab((tab) => findFaults(tab, walk))));
-  assert.equal(faults.length, 0, faults.join("\n"));
-});
+await assertNoFaults([
+  ...[false, true].map((isScrolled) => (tab) => findFaultsOfMessages(tab, isScrolled)),
+  ...["Gbm-P", "Db-P"].map((start) => (tab) => findFaultsOfCut(tab, start)),
+  ...walks.map((walk) => (tab) => findFaultsOfWalk(tab, walk)),
+]);
 console.log("The singers and the controls are in view on every screen.");

@@ -1,8 +1,11 @@
 #!/usr/bin/env node
-// Takes pictures of the built page in Chromium, and checks the lights and lines in their pixels.
+// Checks that the lights and lines can be seen, in the pixels of pictures of the page: the glow of
+// all twelve notes, the trail, the way home and the ring on a return. It also checks that namesakes
+// keep in step among the lamps that come and go before a chord is lit.
 // A window is known by its nameplate, and not by the class that's meant to light it.
 import assert from "node:assert/strict";
 import { withChromium } from "./support/chromium.mjs";
+import { play } from "./support/page.mjs";
 
 // Keys to press, and the notes that should then be lit. Together they have all twelve.
 const chords = [
@@ -49,7 +52,7 @@ async function develop(png) {
 }
 
 async function photograph(tab, inputs) {
-  for (const input of inputs.split(" ")) await tab.run((it) => give(it), input);
+  await play(tab, inputs);
   await tab.run(settle);
   await tab.run(develop, (await tab.send("Page.captureScreenshot")).data);
 }

@@ -1,36 +1,38 @@
 #!/usr/bin/env node
-// Checks that the built page fits windows that aren't the shape of any screen.
-import assert from "node:assert/strict";
-import { withChromium } from "./support/chromium.mjs";
+// Checks that the page fits a browser window that isn't the shape of any screen. It tries the most
+// extreme sizes that have to fit, and others at random, in both views and with the longest
+// subtitles. The controls and the singers have to be in full view, and the way home inside its box.
 import { dice } from "./support/dice.mjs";
 import {
-  buttonsOutOfReach, countClear, holdStill, parse, replayLongestCut, resize, twoFrames,
-} from "./support/screens.mjs";
+  assertNoFaults, checkReach, checkWideShotBounds, faultsOnScreens,
+} from "./support/fitting.mjs";
+import { openLink, play, replayToCut, twoPaints, withLongestCut } from "./support/page.mjs";
+import { screensOf } from "./support/screens.mjs";
 
 // For a closer search, give a larger number after the script's name.
 const drawsPerWalk = Number(process.argv[2] ?? 16);
 
-const smallWindows = parse("560x520 520x500 620x560 400x500 320x500 320x568", false);
+const smallSizes = screensOf("560x520 520x500 620x560 400x500 320x500 320x568", false);
 
 const hasToFit = (width, height) =>
   width >= 320 && (width >= 640 || height >= 500) && width <= 3 * height;
 
-// The most extreme of the windows that have to fit.
+// The most extreme of the sizes that have to fit.
 const extremes = "320x500 639x500 640x214 640x499 1077x359 1500x500 320x2000 800x2400";
 
 // A layout changes at a whole number of rems, so half of the lengths are at one or just under it.
-function drawWindows(seed) {
+function drawSizes(seed) {
   const below = dice(seed);
   const drawLength = (least) => {
     const length = least + below([200, 500, 1000, 2000][below(4)]);
     return below(2) ? length : length - (length % 16) - below(2);
   };
-  const windows = parse(extremes, seed % 2 === 0);
-  for (const count = windows.length + drawsPerWalk; windows.length < count; ) {
+  const sizes = screensOf(extremes, seed % 2 === 0);
+  for (const count = sizes.length + drawsPerWalk; sizes.length < count; ) {
     const [width, height] = [drawLength(below(2) ? 320 : 640), drawLength(below(2) ? 214 : 480)];
-    if (hasToFit(width, height)) windows.push(...parse(`${width}x${height}`, below(2) === 0));
+    if (hasToFit(width, height)) sizes.push(...screensOf(`${width}x${height}`, below(2) === 0));
   }
-  return windows;
+  return sizes;
 }
 
 // This runs in the page. It names each control that a finger misses even after scrolling to it.
@@ -47,12 +49,9 @@ function controlsOutOfReach() {
   return missed.map((control) => control.ariaLabel ?? control.textContent);
 }
 
-// This runs in the page. The frame is proved to hold all that the wide shot promises.
-function isFrameClear() {
-  const boxOf = (it) => document.querySelector(it).getBoundingClientRect();
-  const { top, bottom } = boxOf(".facade");
-  const words = boxOf(".notice, .subtitle");
-  return boxOf(".stage-controls").bottom <= top && bottom <= words.top;
+async function checkReachByScrolling(tab, report) {
+  const missed = await tab.run(controlsOutOfReach);
+  if (missed.length > 0) report(`these can't be scrolled to and tapped: ${missed.join(", ")}`);
 }
 
 // This runs in the page.
@@ -61,13 +60,6 @@ function isStageInView() {
   const { bottom } = document.querySelector(".stage").getBoundingClientRect();
   const words = document.querySelector(".subtitle").getBoundingClientRect();
   return scrollWidth <= clientWidth && bottom <= clientHeight && words.bottom <= bottom;
-}
-
-// This runs in the page.
-async function openLink(code) {
-  location.hash = code;
-  while (!document.querySelector(".toast")) await new Promise(requestAnimationFrame);
-  document.querySelector(".toast [aria-label=Dismiss]").click();
 }
 
 // This runs in the page. It says whether the way home keeps within the padding of its box.
@@ -80,62 +72,44 @@ function isWayInsideBox() {
   });
 }
 
-async function findFaults(tab, name, windows) {
-  const faults = [];
-  for (const view of ["close", "wide"]) {
-    for (const size of windows) {
-      await resize(tab, size);
-      await tab.run(twoFrames);
-      const report = (fault) => faults.push(`at ${size.name}, ${view} on ${name}, ${fault}`);
-      const missed = await tab.run(buttonsOutOfReach, ".stage button");
-      if (view === "close") missed.push(...(await tab.run(controlsOutOfReach)));
-      if (missed.length > 0) report(`these can't be tapped: ${missed.join(", ")}`);
-      if ((await tab.run(countClear, ".window.singing")) !== 3) report("a singer is hidden");
+async function findFaultsInBothViews(tab, name, sizes) {
+  const findFaults = (view, checkView) =>
+    faultsOnScreens(tab, sizes, `${view} on ${name}`, async (report) => {
+      await tab.run(twoPaints);
+      await checkReach(tab, report, ".stage button");
+      await checkView(tab, report);
       if (!(await tab.run(isWayInsideBox))) report("the way home runs out of its box");
       if (!(await tab.run(isStageInView))) report("the stage or its subtitle is cut off");
-      if (view === "wide" && !(await tab.run(isFrameClear))) report("the frame is covered");
-    }
-    await tab.run(() => give("w"));
-  }
-  return faults;
-}
+    });
 
-async function findFaultsOfLink(tab, link) {
-  await holdStill(tab);
-  await tab.run(openLink, link);
-  return findFaults(tab, link, smallWindows);
+  const inCloseView = await findFaults("close", checkReachByScrolling);
+  await play(tab, "w");
+  return [...inCloseView, ...(await findFaults("wide", checkWideShotBounds))];
 }
 
 // The cuts have the longest subtitle and notice. The next two leave the light at the top and the
 // bottom of the camera's slack, with a notice, and the last has the widest way home.
-const crowdedWalks = {
-  "a cut to a major chord": (tab) => tab.run(replayLongestCut, `Gbm-P${"RL".repeat(12)}`),
-  "a cut to a minor chord": (tab) => tab.run(replayLongestCut, `Db-P${"RL".repeat(12)}`),
-  "a walk up": (tab) => playByHand(tab, "C", "lplplplp"),
-  "a walk down": (tab) => playByHand(tab, "Cm", "rprprprp"),
-  "a walk that's far from home": (tab) => playByHand(tab, "Abm-PLRL", "r"),
-};
+const crowdedWalks = [
+  { name: "a cut to a major chord", link: withLongestCut(`Gbm-P${"RL".repeat(12)}`) },
+  { name: "a cut to a minor chord", link: withLongestCut(`Db-P${"RL".repeat(12)}`) },
+  { name: "a walk up", link: "C", keys: "l p l p l p l p" },
+  { name: "a walk down", link: "Cm", keys: "r p r p r p r p" },
+  { name: "a walk that's far from home", link: "Abm-PLRL", keys: "r" },
+];
 
-async function playByHand(tab, link, keys) {
-  await tab.run(openLink, link);
-  for (const key of keys) await tab.run((it) => give(it), key);
+async function findFaultsOfWalk(tab, { name, link, keys }, seed) {
+  await openLink(tab, link);
+  await (keys ? play(tab, keys) : replayToCut(tab));
+  return findFaultsInBothViews(tab, name, drawSizes(seed));
 }
 
-async function findFaultsOfWalk(tab, name, seed) {
-  await holdStill(tab);
-  await crowdedWalks[name](tab);
-  await tab.run(() => document.querySelector(".toast [aria-label=Dismiss]")?.click());
-  return findFaults(tab, name, drawWindows(seed));
+async function findFaultsOfLink(tab, link) {
+  await openLink(tab, link);
+  return findFaultsInBothViews(tab, link, smallSizes);
 }
 
-await withChromium(async (inNewTab) => {
-  const faults = [];
-  for (const [seed, name] of Object.keys(crowdedWalks).entries()) {
-    faults.push(...(await inNewTab((tab) => findFaultsOfWalk(tab, name, seed))));
-  }
-  for (const link of ["C-PRLRP", "Cm-PRLRP", "Abm-PLRLR"]) {
-    faults.push(...(await inNewTab((tab) => findFaultsOfLink(tab, link))));
-  }
-  assert.equal(faults.length, 0, faults.join("\n"));
-});
-console.log("The controls, the singers and the way home are in view in every window.");
+await assertNoFaults([
+  ...crowdedWalks.map((walk, seed) => (tab) => findFaultsOfWalk(tab, walk, seed)),
+  ...["C-PRLRP", "Cm-PRLRP", "Abm-PLRLR"].map((link) => (tab) => findFaultsOfLink(tab, link)),
+]);
+console.log("The controls, the singers and the way home are in view at every size.");

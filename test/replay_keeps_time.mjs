@@ -1,10 +1,12 @@
 #!/usr/bin/env node
-// Checks when each frame of the built page's replays begins, by a clock whose timers ring late.
-// slow/replay_keeps_real_time.mjs does the same by the real one.
+// Checks that a replay's lateness never adds up. It loops random walks by a clock whose timers ring
+// late, with stalls and changes of tempo, and checks when each frame begins.
+// slow/replay_keeps_real_time.mjs times a loop by the real clock.
 import assert from "node:assert/strict";
 import { withChromium } from "./support/chromium.mjs";
-import { openStopped, replayAndLog, toggleLoop } from "./support/clock.mjs";
+import { openStopped, replayAndLog } from "./support/clock.mjs";
 import { dice } from "./support/dice.mjs";
+import { toggleLoop } from "./support/page.mjs";
 
 // A timer counts in whole milliseconds.
 function assertBegins(found, frame, at, where) {
@@ -15,7 +17,7 @@ function assertBegins(found, frame, at, where) {
 // On a phone, each frame was found to be about 26 milliseconds late.
 async function checkLoop(tab) {
   await openStopped(tab, "C-PLPLPL-1111111-200");
-  await tab.run(toggleLoop);
+  await toggleLoop(tab);
   await tab.run(replayAndLog);
   await tab.run(() => wind(33_000, () => 26));
   assertBegins(await tab.run(() => begun[100]), "Frame 5, E major", 30_026, "the 101st chord");
@@ -54,7 +56,7 @@ async function checkDrawnLoop(tab, seed) {
     .map((beats, step) => ({ beats, frame: `Frame ${step + 1}, ${chords[step]}` }))
     .filter(({ beats }) => beats > 0);
   await openStopped(tab, link);
-  await tab.run(toggleLoop);
+  await toggleLoop(tab);
   await tab.run(replayAndLog);
 
   let due = 0;

@@ -1,19 +1,18 @@
 #!/usr/bin/env node
-// Films the built page's replays in slow motion, and checks that the wall keeps its brightness.
+// Checks that no replay makes the wall flash. It films loops with jumps of every size in slow
+// motion, in both views, and the wall's brightness has to stay within 15% of what it was before.
 import assert from "node:assert/strict";
 import { withChromium } from "./support/chromium.mjs";
-import { openStopped, toggleLoop } from "./support/clock.mjs";
+import { openStopped } from "./support/clock.mjs";
 import { dice } from "./support/dice.mjs";
-import { resize, twoFrames } from "./support/screens.mjs";
+import { play, toggleLoop, twoPaints } from "./support/page.mjs";
+import { laptop, phone, resize, sidewaysPhone } from "./support/screens.mjs";
 
 // The light's own fold, and the colors of different chords, change it by up to a tenth on a phone.
 const mostChange = 0.15;
 
 // Coarse pictures are much quicker to take.
 const grain = 0.25;
-
-const laptop = { width: 1280, height: 800, isTouch: false };
-const phones = [[390, 844], [844, 390]].map(([width, height]) => ({ width, height, isTouch: true }));
 
 // The light goes next door, as far as the camera can glide, or out of sight, in each direction.
 // Each walk has three cuts of its own sizes, and the way back to its start is a fourth.
@@ -58,9 +57,9 @@ async function measure(tab) {
 async function film(tab, { link, screen, isWide, beats }) {
   await resize(tab, screen, grain);
   await openStopped(tab, link);
-  await tab.run(toggleLoop);
-  if (isWide) await tab.run(() => give("w"));
-  await tab.run(twoFrames);
+  await toggleLoop(tab);
+  if (isWide) await play(tab, "w");
+  await tab.run(twoPaints);
   await tab.run(advance, 2000);
   const usual = await measure(tab);
   const check = async (time, when) => {
@@ -73,7 +72,7 @@ async function film(tab, { link, screen, isWide, beats }) {
 
   const beat = 60_000 / link.split("-")[3];
   const chords = [];
-  await tab.run(() => give("Replay"));
+  await play(tab, "Replay");
   await tab.run(advance, 0);
   for (let i = 0; i < beats; i++) {
     await check(i === 0 ? 1 : (beat * 2) / 3, `as beat ${i + 1} begins`);
@@ -81,7 +80,7 @@ async function film(tab, { link, screen, isWide, beats }) {
     else await tab.run(advance, beat / 3);
     chords.push(await tab.run(() => document.querySelector(".chord-name").textContent));
   }
-  await tab.run(() => give("Stop"));
+  await play(tab, "Stop");
   await check(0, "at Stop");
   return chords;
 }
@@ -94,7 +93,7 @@ await withChromium(async (inNewTab) => {
       const inTurn = Array.from({ length: beats }, (_, i) => ["C major", "E♭ major"][i % 2]);
       assert.deepEqual(await inNewTab((tab) => film(tab, shot)), inTurn);
     }
-    for (const [i, screen] of [laptop, ...phones, ...phones].entries()) {
+    for (const [i, screen] of [laptop, phone, sidewaysPhone, phone, sidewaysPhone].entries()) {
       const link = drawLink(2 * i + isWide);
       await inNewTab((tab) => film(tab, { link, screen, isWide, beats: 5 }));
     }

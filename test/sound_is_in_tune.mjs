@@ -1,6 +1,8 @@
 #!/usr/bin/env node
-// Plays the built page in Chromium, records what it would send to the loudspeaker, and checks the
-// pitches in the recording. The page is given an offline audio context, so the result doesn't
+// Records what the page would send to the loudspeaker, and checks the pitches of its chords and of
+// all twelve knocks. For a handoff of each size and direction, it checks that the new voice slides
+// from the old note, the old voice ends, and the other two are undisturbed. It records no cut, in
+// which several voices slide. The page is given an offline audio context, so the result doesn't
 // depend on how fast this machine is.
 import assert from "node:assert/strict";
 import { withChromium } from "./support/chromium.mjs";

@@ -1,13 +1,13 @@
 #!/usr/bin/env node
-// Uses the built page's film strip with a real mouse, finger and keyboard while the page plays, and
-// checks that its frames stay where they're put. The page's clock moves only when it's wound.
+// Checks that the film strip's frames stay where they're put. It uses the strip in six ways, with a
+// real mouse, finger and keyboard, while a replay adds and drops frames, ends or comes round, and
+// during a scene. It also tries a flip by hand, and a jump of over 500 frames. The page's clock
+// moves only when it's wound.
 import assert from "node:assert/strict";
 import { withChromium } from "./support/chromium.mjs";
-import { openStopped, toggleLoop } from "./support/clock.mjs";
-import { resize, twoFrames } from "./support/screens.mjs";
-
-const laptop = { width: 1280, height: 800, isTouch: false };
-const phone = { width: 390, height: 844, isTouch: true };
+import { openStopped } from "./support/clock.mjs";
+import { play, toggleLoop, twoPaints } from "./support/page.mjs";
+import { laptop, phone, resize } from "./support/screens.mjs";
 
 const boxOf = (tab, selector) =>
   tab.run((it) => document.querySelector(it).getBoundingClientRect().toJSON(), selector);
@@ -42,7 +42,7 @@ async function comeToRest() {
 
 async function pass(tab, time) {
   await tab.run((it) => wind(it), time);
-  await tab.run(twoFrames);
+  await tab.run(twoPaints);
 }
 
 // This runs in the page. It gives the left edge of each frame that's in full view, by its id.
@@ -77,7 +77,7 @@ async function markFrames(tab) {
 async function replay(tab, screen, link) {
   await resize(tab, screen);
   await openStopped(tab, link);
-  await tab.run(() => give("Replay"));
+  await play(tab, "Replay");
   await tab.run(() => scrollTo(0, document.body.scrollHeight));
   await tab.run(comeToRest);
 }
@@ -94,7 +94,7 @@ async function checkPointing(tab) {
     await pass(tab, 500);
   }
   await click(tab, { x, y });
-  await tab.run(twoFrames);
+  await tab.run(twoPaints);
   assert.equal(await openMenu(tab), "Length of frame 11");
   const checkStill = await markFrames(tab);
   await pass(tab, 130_000);
@@ -204,7 +204,7 @@ const plays = {
 
 async function checkUse(tab, use, { link, from = 700, isLoop, button = "Replay" }) {
   await openStopped(tab, link);
-  if (isLoop) await tab.run(toggleLoop);
+  if (isLoop) await toggleLoop(tab);
   await tab.run((label) => {
     [...document.querySelectorAll("button")].find((it) => it.textContent.startsWith(label)).click();
   }, button);
@@ -222,7 +222,7 @@ async function checkUse(tab, use, { link, from = 700, isLoop, button = "Replay" 
   const isReplaying = await tab.run(() => !!document.querySelector(".replaying"));
   const goesBack = button === "Replay" && (isReplaying || !(await openMenu(tab)));
   await end();
-  await tab.run(twoFrames);
+  await tab.run(twoPaints);
   await pass(tab, 2900);
   await checkStill("just under three seconds after it ends");
   await pass(tab, 200);
@@ -237,7 +237,7 @@ async function checkFlipWhileScrolledBack(tab) {
   await wheel(tab, point, -9999, 0);
   await tab.run(comeToRest);
   assert.ok("frame-0" in (await tab.run(framesInView)), "the strip isn't at its start");
-  await tab.run(() => give("p"));
+  await play(tab, "p");
   await pass(tab, 5000);
   assert.equal(await tally(tab), "41 flips · 24 of 24 chords");
   assert.ok(!(await isLitFrameInView(tab)), "the strip has gone to the lit frame");
@@ -273,8 +273,8 @@ await withChromium(async (inNewTab) => {
   await attempt("a flip by hand", checkFlipWhileScrolledBack);
   await attempt("a far jump", checkFarJump);
   for (const [way, use] of Object.entries(uses)) {
-    for (const [playing, play] of Object.entries(plays)) {
-      await attempt(`${way} in ${playing}`, (tab) => checkUse(tab, use, play));
+    for (const [name, playing] of Object.entries(plays)) {
+      await attempt(`${way} in ${name}`, (tab) => checkUse(tab, use, playing));
     }
   }
   assert.equal(faults.length, 0, faults.join("\n"));

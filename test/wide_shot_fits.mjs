@@ -1,10 +1,16 @@
 #!/usr/bin/env node
-// Checks what the built page's wide shot has in view, on screens of every shape.
+// Checks that the wide shot has the singers, a namesake of each and the whole way home in full
+// view, and that the wall fills the stage. It tries every screen with far-reaching ways home, the
+// longest notice and the longest cut, and the short screens with the tallest way too. It leaves
+// the link's message up.
 import assert from "node:assert/strict";
-import { withChromium } from "./support/chromium.mjs";
-import { countClear, holdStill, replayLongestCut, resize, screens, twoFrames } from "./support/screens.mjs";
+import {
+  assertNoFaults, checkWideShotBounds, countClear, faultsOnScreens,
+} from "./support/fitting.mjs";
+import { play, replayToCut, twoPaints, withLongestCut } from "./support/page.mjs";
+import { screens } from "./support/screens.mjs";
 
-// On these the frame is at its flattest.
+// On these the wide shot is at its flattest.
 const shortScreens = screens.filter(({ height }) => height <= 600);
 
 // From a major home and a minor one, these have the ways back that go furthest in each direction.
@@ -34,13 +40,6 @@ function lettersOfTheWayHome() {
   return [...document.querySelectorAll(".way small")].map((it) => it.textContent.trim()).join("");
 }
 
-// This runs in the page. The frame is proved to hold what any other walk needs.
-function isFrameClear() {
-  const boxOf = (it) => document.querySelector(it).getBoundingClientRect();
-  const { top, bottom } = boxOf(".facade");
-  return boxOf(".stage-controls").bottom <= top && bottom <= boxOf(".notice").top;
-}
-
 // This runs in the page. It says whether there are bricks and a triangle to tap in each corner.
 function isStageFull() {
   const { left, right, top, bottom } = document.querySelector(".stage").getBoundingClientRect();
@@ -52,44 +51,37 @@ function isStageFull() {
   });
 }
 
+const visit = (tab, link) => tab.run((code) => void (location.hash = code), link);
+
 // The last flip is played by hand, for the sake of its long subtitle.
 async function endByHand(tab, link) {
-  await tab.run((code) => void (location.hash = code), link.slice(0, -1));
-  await tab.run(twoFrames);
-  await tab.run((key) => give(key), link.at(-1).toLowerCase());
+  await visit(tab, link.slice(0, -1));
+  await tab.run(twoPaints);
+  await play(tab, link.at(-1).toLowerCase());
 }
 
-const endByCut = (tab, link) => tab.run(replayLongestCut, link);
+async function endByCut(tab, link) {
+  await visit(tab, withLongestCut(link));
+  await replayToCut(tab);
+}
 
 async function findFaults(tab, { link, notice, way, screens }, end) {
-  await holdStill(tab);
-  await tab.run(() => give("w"));
+  await play(tab, "w");
   await end(tab, link);
   assert.match(await tab.run(() => document.querySelector(".notice").textContent), notice);
   assert.equal(await tab.run(lettersOfTheWayHome), way);
 
-  const faults = [];
-  for (const screen of screens) {
-    await resize(tab, screen);
-    await tab.run(twoFrames);
-    const report = (fault) => faults.push(`at ${screen.name}, wide on ${link}, ${end.name}, ${fault}`);
-    if ((await tab.run(countClear, ".window.singing")) !== 3) report("a singer is hidden");
+  return faultsOnScreens(tab, screens, `wide on ${link}, ${end.name}`, async (report) => {
+    await tab.run(twoPaints);
     for (const part of [...(await tab.run(namesakes)), ...(await tab.run(partsOfTheWayHome))]) {
       if ((await tab.run(countClear, part)) === 0) report(`no ${part} is in view`);
     }
-    if (!(await tab.run(isFrameClear))) report("the controls or the subtitles reach the frame");
+    await checkWideShotBounds(tab, report);
     if (!(await tab.run(isStageFull))) report("the wall doesn't fill the stage");
-  }
-  return faults;
+  });
 }
 
-await withChromium(async (inNewTab) => {
-  const faults = [];
-  for (const walk of farWalks) {
-    for (const end of [endByHand, endByCut]) {
-      faults.push(...(await inNewTab((tab) => findFaults(tab, walk, end))));
-    }
-  }
-  assert.equal(faults.length, 0, faults.join("\n"));
-});
+await assertNoFaults(
+  [endByHand, endByCut].flatMap((end) => farWalks.map((it) => (tab) => findFaults(tab, it, end))),
+);
 console.log("The wide shot has the singers, their namesakes and the way home on every screen.");

@@ -5,6 +5,7 @@ import { mkdtemp, readFile, rm } from "node:fs/promises";
 import { createServer } from "node:http";
 import { tmpdir } from "node:os";
 import { extname, join } from "node:path";
+import { laptop } from "./screens.mjs";
 
 const timeLimit = 300_000;
 
@@ -70,7 +71,7 @@ async function withTab(sendToBrowser, address, use) {
     return result.value;
   }
 
-  const screen = { width: 1280, height: 800, deviceScaleFactor: 1, mobile: false };
+  const screen = { width: laptop.width, height: laptop.height, deviceScaleFactor: 1, mobile: false };
   await send("Emulation.setDeviceMetricsOverride", screen);
   await send("Page.navigate", { url: address });
   await run(async () => {

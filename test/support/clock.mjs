@@ -1,8 +1,9 @@
 // Gives the built page a clock that moves only when a script says so, however busy this machine is.
+import { openLink, play } from "./page.mjs";
 
 // This runs in the page. It defines two functions, which take milliseconds. `stall` lets time pass
 // with the page frozen. `wind` rings each timer that comes due, `lateness()` after it should.
-export function takeOverClock() {
+function takeOverClock() {
   const timers = new Map();
   const { clearTimeout } = window;
   let now = Math.ceil(performance.now());
@@ -31,18 +32,9 @@ export function takeOverClock() {
 
 // Opens a link, muted, and leaves the page's clock stopped.
 export async function openStopped(tab, link) {
-  await tab.run(async (code) => {
-    location.hash = code;
-    while (!document.querySelector(".toast")) await new Promise(requestAnimationFrame);
-    document.querySelector(".toast [aria-label=Dismiss]").click();
-    await give("m");
-  }, link);
+  await openLink(tab, link);
+  await play(tab, "m");
   await tab.run(takeOverClock);
-}
-
-// This runs in the page.
-export function toggleLoop() {
-  document.querySelector("[role=switch]").click();
 }
 
 // This runs in the page. It presses Replay, and from then on `begun` has each frame that has been
