@@ -1,10 +1,8 @@
 import test_tabs { css, open_tab, role, wait }
-import ./helpers { SilentSpeaker }
+import ./helpers { SilentSpeaker, voices_sounding, voices_started }
 import ./sound/speaker { Speaker }
 
 with test_tabs, Speaker = SilentSpeaker {}
-
-fn voices_sounding() -> Int { Speaker.start.calls.size - Speaker.stop.calls.size }
 
 test "one Escape puts a tip away and stops the scene" {
   tab = open_tab("/")
@@ -17,11 +15,11 @@ test "one Escape puts a tip away and stops the scene" {
   }
 
   wait(500ms)
-  expect tab.count(role(:tooltip)) == 1 and voices_sounding() == 3
+  expect tab.count(role(:tooltip)) == 1 and voices_sounding().size == 3
   tab.press("escape")
-  expect voices_sounding() == 0
+  expect voices_sounding().is_empty()
   wait(3s)
-  expect tab.count(role(:tooltip)) == 0 and voices_sounding() == 0
+  expect tab.count(role(:tooltip)) == 0 and voices_sounding().is_empty()
   expect tab.texts(css(".tally")) == ["1 flip · 2 of 24 chords"]
 }
 
@@ -29,9 +27,9 @@ test "one Escape stops a replay while a link's notice has the focus" {
   tab = open_tab("/#C-LPLPRL")
   tab.click("Replay")
   tab.press("f8")
-  expect tab.is_focused("Play it") and voices_sounding() == 3
+  expect tab.is_focused("Play it") and voices_sounding().size == 3
   tab.press("escape")
-  expect voices_sounding() == 0 and tab.is_visible("Replay")
+  expect voices_sounding().is_empty() and tab.is_visible("Replay")
 }
 
 // Tab comes round to where it began in fewer presses than this.
@@ -52,12 +50,12 @@ test "one Escape brings silence and leaves no tip, wherever the focus and the po
 
   wait(500ms)
   had_tip = tab.is_visible(role(:tooltip))
-  expect voices_sounding() == 3
+  expect voices_sounding().size == 3
   tab.press("escape")
-  (tally, started) = (tab.texts(css(".tally")), Speaker.start.calls.size)
-  expect voices_sounding() == 0
+  (tally, started) = (tab.texts(css(".tally")), voices_started())
+  expect voices_sounding().is_empty()
   wait(3s)
-  expect tab.texts(css(".tally")) == tally and Speaker.start.calls.size == started
+  expect tab.texts(css(".tally")) == tally and voices_started() == started
   if had_tip { expect not tab.is_visible(role(:tooltip)) }
 }
 
@@ -69,6 +67,6 @@ test "while the help is open, Escape only closes it, even if it's held down" {
   tab.key_repeat("escape")
   tab.key_up("escape")
   wait(3s)
-  expect tab.count(css("dialog")) == 0 and voices_sounding() == 3
+  expect tab.count(css("dialog")) == 0 and voices_sounding().size == 3
   expect tab.texts(css(".tally")) == ["2 flips · 3 of 24 chords"]
 }

@@ -1,4 +1,4 @@
-// Ways for the page tests to find things on the wall, and to read them back.
+// Ways for the page tests to work the page, and to read back what it shows and sings.
 import test_tabs { BrowserTab, becomes_true, css, open_tab, role }
 import ./rules/helpers { MidiPiece, read_midi }
 import ./rules/note { Note }
@@ -58,12 +58,27 @@ pub fn give_tempo(tab: BrowserTab, tempo: Str) {
   tab.press("enter")
 }
 
-// Each voice that has started, with its slide, such as "8:1".
-pub fn voices_started() -> Text {
-  Speaker.start.calls.map(call => "{call.args.sung}:{call.args.slide}").join(" ")
-}
+// The notes that the speaker has been told to start, to stop and to ring, in order. C is 0.
+pub fn voices_started() -> List<Int> { Speaker.start.calls.map(call => Int(call.args.sung)) }
 
 pub fn voices_stopped() -> List<Int> { Speaker.stop.calls.map(call => Int(call.args.sung)) }
+
+pub fn bells_rung() -> List<Int> { Speaker.chime.calls.map(call => Int(call.args.rung)) }
+
+// The voices that have started, each with its slide, such as "0:0 8:1".
+pub fn voices_with_slides(skipping: Int = 0) -> Text {
+  Speaker.start.calls[skipping..].map(call => "{call.args.sung}:{call.args.slide}").join(" ")
+}
+
+// The voices that have started and not stopped, from C up. One that started twice is there twice.
+pub fn voices_sounding() -> List<Int> {
+  var sounding = voices_started()
+  for sung in voices_stopped() {
+    _ = sounding.remove(sounding.find(sung) else panic("a silent voice was stopped"))
+  }
+
+  sounding.sorted()
+}
 
 // Presses Save MIDI, and reads the file.
 pub fn download_midi(tab: BrowserTab) -> MidiPiece {

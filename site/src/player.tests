@@ -2,7 +2,7 @@
 // and the speaker, and share no code with the rules.
 import random
 import test_tabs { BrowserTab, css, open_tab, wait }
-import ./helpers { frames, open_and_play, tile, window_at }
+import ./helpers { frames, open_and_play, tile, voices_sounding, window_at }
 import ./rules/note { Note }
 import ./sound/speaker { Ensemble, Speaker }
 
@@ -23,13 +23,6 @@ StrictSpeaker is Speaker {
   }
 
   fn chime(self, _rung: Note) {}
-}
-
-fn voices_held() -> List<Int> {
-  all_notes().filter(sung => {
-    Speaker.start.calls.count(call => call.args.sung == sung)
-      > Speaker.stop.calls.count(call => call.args.sung == sung)
-  })
 }
 
 fn all_notes() -> List<Int> { List.filled_by(12, sung => sung) }
@@ -100,7 +93,7 @@ fn shows_muted(tab: BrowserTab) -> Bool { tab.attribute("Mute", "aria-pressed") 
 fn expect_every_rule(tab: BrowserTab) {
   singers = tab.texts(css(".window.singing")).map(name => note_named(name)).sorted()
   is_quiet = shows_muted(tab) or tab.count(css(".hushed")) == 1
-  expect voices_held() == if is_quiet { [] } else { singers }
+  expect voices_sounding() == if is_quiet { [] } else { singers }
 
   shining = tab.texts(css(".window.singing, .window.glowing"))
   expect not tab.texts(css(".window.dark")).any(name => shining.has(name))
@@ -177,7 +170,7 @@ fn take_step(tab: BrowserTab, chosen: Step) {
     :pause(time) => wait(time)
   }
 
-  if chosen is :flip(_) | :choose(..) { expect shows_muted(tab) or voices_held().size == 3 }
+  if chosen is :flip(_) | :choose(..) { expect shows_muted(tab) or voices_sounding().size == 3 }
   expect_every_rule(tab)
 }
 
@@ -207,7 +200,7 @@ test "the rules hold whatever is playing, and whatever someone does in the middl
   take_step(tab, :pause(1s))
   walk_home_as_offered(tab, [])
   wait(20s)
-  expect voices_held().is_empty()
+  expect voices_sounding().is_empty()
 }
 
 test "the rules hold whatever someone does in the middle of a loop with passing frames" {
@@ -222,7 +215,7 @@ test "the rules hold whatever someone does in the middle of a loop with passing 
   take_step(tab, :pause(1s))
   walk_home_as_offered(tab, [])
   wait(20s)
-  expect voices_held().is_empty()
+  expect voices_sounding().is_empty()
 }
 
 test "the rules hold all through a long session of random steps" {

@@ -1,5 +1,5 @@
 import test_tabs { css, open_tab, wait }
-import ../helpers { SilentSpeaker, frames, open_and_play }
+import ../helpers { SilentSpeaker, frames, open_and_play, voices_started, voices_stopped }
 import ../sound/speaker { Speaker }
 
 with test_tabs, Speaker = SilentSpeaker {}
@@ -38,5 +38,5 @@ test "a scene keeps its pace, and is still sung after more than one breath" {
   tab.click("End credits")
   wait(20.2s)
   expect tab.texts(css(".tally")) == ["17 flips · 18 of 24 chords"]
-  expect Speaker.start.calls.size == 3 + 17 and Speaker.stop.calls.size == 17
+  expect voices_started().size == 3 + 17 and voices_stopped().size == 17
 }

@@ -1,6 +1,9 @@
 // The wide shot measures the stage, so these run in Chromium.
 import test_tabs { BoundingBox, BrowserTab, becomes_true, css, open_blank_tab, wait }
-import ../helpers { SilentSpeaker, chord_name, frames, open_and_play, play, tile, window_at }
+import ../helpers {
+  SilentSpeaker, chord_name, frames, open_and_play, play, tile, voices_started, voices_stopped,
+  voices_with_slides, window_at,
+}
 import ../sound/speaker { Speaker }
 
 with test_tabs, Speaker = SilentSpeaker {}
@@ -114,15 +117,15 @@ test "W doesn't call off a walk home, and isn't a step for Undo" {
   tab = open_and_play("l p h w")
   wait(3s)
   expect chord_name(tab) == "C major" and tab.texts(css(".tally")) == ["4 flips · 3 of 24 chords"]
-  expect Speaker.start.calls.map(call => Int(call.args.sung)) == [0, 4, 7, 11, 8, 7, 0]
-  expect Speaker.stop.calls.map(call => Int(call.args.sung)) == [0, 7, 8, 11]
+  expect voices_started() == [0, 4, 7, 11, 8, 7, 0]
+  expect voices_stopped() == [0, 7, 8, 11]
   tab.press("backspace")
   expect frames(tab) == "C L Em P E P Em" and is_shown_wide(tab)
 }
 
 // The walk, and all that the speaker is told, from a start until its last chord has ended.
 fn listen_to(start: Str, meanwhile: fn(BrowserTab)) -> Text {
-  (starts, stops) = (Speaker.start.calls.size, Speaker.stop.calls.size)
+  (starts, stops) = (voices_started().size, voices_stopped().size)
   tab = light_c_major_at(390, 844)
   play(tab, "p r p r")
   if start.size == 1 { tab.press(start) } else { tab.click(start) }
@@ -130,9 +133,8 @@ fn listen_to(start: Str, meanwhile: fn(BrowserTab)) -> Text {
   for pause in [1.5s, 1s, 15s, 4s, 10s] {
     wait(pause)
     meanwhile(tab)
-    started = Speaker.start.calls[starts..].map(call => "{call.args.sung}:{call.args.slide}")
-    stopped = Speaker.stop.calls[stops..].map(call => "{call.args.sung}")
-    heard.add("{frames(tab)} | {started.join(" ")} | {stopped.join(" ")}\n")
+    stopped = voices_stopped()[stops..].map(sung => "{sung}").join(" ")
+    heard.add("{frames(tab)} | {voices_with_slides(skipping: starts)} | {stopped}\n")
   }
 
   tab.close()

@@ -1,5 +1,5 @@
 import test_tabs { css, open_tab }
-import ../helpers { SilentSpeaker, open_and_play, play, singers, tile, window_at }
+import ../helpers { SilentSpeaker, bells_rung, open_and_play, play, singers, tile, window_at }
 import ../sound/speaker { Speaker }
 
 with test_tabs, Speaker = SilentSpeaker {}
@@ -35,7 +35,7 @@ test "a key does all that a click does on any window, whether or not a chord is 
   by_mouse.click(window)
   by_key.press((if name.contains("♯") { "shift+" } else { "" }) + name[..1].lower_ascii())
 
-  rung = Speaker.chime.calls.map(call => Int(call.args.rung))
+  rung = bells_rung()
   expect rung.size == 2 and rung[0] == rung[1]
   expect by_key.texts(css(".window.glowing")) == by_mouse.texts(css(".window.glowing"))
   expect by_key.screen() == by_mouse.screen()

@@ -1,6 +1,7 @@
 import test_tabs { css, open_tab, role, wait }
 import ../helpers {
   SilentSpeaker, chord_name, frame_at, frames, give_length, lengths, open_and_play, play,
+  voices_started,
 }
 import ../sound/speaker { Speaker }
 
@@ -34,7 +35,7 @@ test "the first and last frames can't be passing, until the walk goes on from th
 
   play(tab, "h")
   wait(2s)
-  expect Speaker.start.calls.map(call => Int(call.args.sung)) == [4, 7, 11, 0]
+  expect voices_started() == [4, 7, 11, 0]
   expect lengths(tab) == "4 beats, passing, 2 beats, 1 beat, 1 beat"
   give_length(tab, 2, "passing")
   expect lengths(tab) == "4 beats, passing, passing, 1 beat, 1 beat"
@@ -47,7 +48,7 @@ test "changing a length starts no sound, and doesn't call off a walk home" {
   set_time_limit(120s)
   tab = open_tab("/#C-PRPR")
   give_length(tab, 1, "8 beats")
-  expect Speaker.start.calls.is_empty()
+  expect voices_started().is_empty()
   play(tab, "h")
   give_length(tab, 4, "passing")
   wait(3.1s)

@@ -1,8 +1,8 @@
 import random
 import test_tabs { BrowserTab, becomes_true, css, open_blank_tab, open_tab, role, wait }
 import ../helpers {
-  SilentSpeaker, chord_name, frame_at, frames, give_length, give_tempo, lengths, open_and_play,
-  play, download_midi, voices_started, voices_stopped,
+  SilentSpeaker, chord_name, download_midi, frame_at, frames, give_length, give_tempo, lengths,
+  open_and_play, play, voices_sounding, voices_started, voices_stopped, voices_with_slides,
 }
 import ../rules/helpers as rule_helpers { read_midi }
 import ../sound/speaker { Speaker }
@@ -16,7 +16,7 @@ test "each change of tempo is one step for Undo, and starts no sound" {
   tab = open_tab("/#C-LP")
   give_tempo(tab, "120")
   for label in ["Faster", "Faster", "Slower"] { tab.click(label) }
-  expect Speaker.start.calls.is_empty()
+  expect voices_started().is_empty()
   for tempo in ["121", "122", "121", "120", "60"] {
     expect tab.value("Tempo") == tempo and frames(tab) == "C L Em P E"
     tab.click("Undo")
@@ -147,12 +147,12 @@ test "a loop goes round until one Escape, and doesn't hold home twice" {
   wait(0.5s)
   expect chords_each_second(tab, 3) == "C A♭ E"
   expect tab.texts(css(".subtitle")) == ["E major to C major, by P L. E keeps singing."]
-  expect voices_started() == "0:0 4:0 7:0 8:1 3:-1 4:1 11:-1 0:1 7:-1"
+  expect voices_with_slides() == "0:0 4:0 7:0 8:1 3:-1 4:1 11:-1 0:1 7:-1"
   expect voices_stopped() == [4, 7, 0, 3, 8, 11]
   expect chords_each_second(tab, 33) == ["C A♭ E"; 11].join(" ")
   tab.press("escape")
   wait(3s)
-  expect voices_stopped().size == Speaker.start.calls.size and tab.is_checked("Loop")
+  expect voices_sounding().is_empty() and tab.is_checked("Loop")
   expect frames(tab) == "C P Cm L A♭ P G♯m L E P Em L C"
 }
 
@@ -175,7 +175,7 @@ test "a loop that ends away from home sings its last frame, and slides back over
   wait(0.5s)
   expect chords_each_second(tab, 3) == "C Em E"
   expect tab.texts(css(".subtitle")) == ["E major to C major, by P L. E keeps singing."]
-  expect voices_started().ends_with("0:1 7:-1")
+  expect voices_with_slides().ends_with("0:1 7:-1")
 }
 
 test "a loop's subtitle names the fresh way home, and the MIDI file doesn't take it" {
@@ -188,7 +188,7 @@ test "a loop's subtitle names the fresh way home, and the MIDI file doesn't take
 test "a loop of one chord holds it without a break" {
   tab = loop_link(each("C", "C-PP-808-40"))
   wait(1m)
-  expect voices_started() == "0:0 4:0 7:0"
+  expect voices_with_slides() == "0:0 4:0 7:0"
     and voices_stopped().is_empty()
     and tab.is_visible("Stop")
 }
@@ -208,7 +208,7 @@ test "Loop counts from the next frame on, even during the last" {
 test "Loop starts no sound, isn't a step for Undo or part of a link, and is off after a reload" {
   tab = open_tab("/#C-LP")
   tab.click("Loop")
-  expect Speaker.start.calls.is_empty() and tab.address() == "/#C-LP"
+  expect voices_started().is_empty() and tab.address() == "/#C-LP"
   play(tab, "m backspace")
   expect frames(tab) == "" and tab.is_checked("Loop")
   tab.reload()
@@ -218,20 +218,12 @@ test "Loop starts no sound, isn't a step for Undo or part of a link, and is off 
 test "Save MIDI gives one round of a loop, in the middle of it, and changes nothing" {
   tab = loop_link("C-PLPLPL-1010101-60")
   wait(1.5s)
-  started = voices_started()
+  started = voices_with_slides()
   expect download_midi(tab).summary()
     == "60 for 3: 55 0-1, 60 0-2, 64 0-1, 56 1-3, 63 1-2, 59 2-3, 64 2-3"
-  expect voices_started() == started and chords_each_second(tab, 3) == "A♭ E C"
+  expect voices_with_slides() == started and chords_each_second(tab, 3) == "A♭ E C"
   tab.click("Undo")
   expect frames(tab) == "" and tab.is_disabled("Save MIDI")
-}
-
-// The notes that are being sung, from C up.
-fn notes_sounding() -> List<Int> {
-  (started, stopped) = (Speaker.start.calls.map(call => Int(call.args.sung)), voices_stopped())
-  List
-    .filled_by(12, sung => sung)
-    .filter(sung => started.count(it => it == sung) > stopped.count(it => it == sung))
 }
 
 test "at each beat of a random walk, Replay sings the notes that the file has" {
@@ -251,8 +243,8 @@ test "at each beat of a random walk, Replay sings the notes that the file has" {
   wait(30s / tempo)
   for beat in 0..file.beats {
     written = file.notes.filter(it => it.from <= beat < it.until)
-    expect notes_sounding() == written.map(it => it.key % 12).sorted() and tab.is_visible("Stop")
-    expect Speaker.start.calls.size == file.notes.count(it => it.from <= beat)
+    expect voices_sounding() == written.map(it => it.key % 12).sorted() and tab.is_visible("Stop")
+    expect voices_started().size == file.notes.count(it => it.from <= beat)
     wait(1m / tempo)
   }
 
@@ -276,7 +268,7 @@ test "a piece can be cut, played and saved on a phone, by touch alone" {
   wait(23.9s)
   expect tab.is_visible("Stop")
   wait(0.1s)
-  expect voices_started() == "0:0 4:0 7:0" and voices_stopped().is_empty()
+  expect voices_with_slides() == "0:0 4:0 7:0" and voices_stopped().is_empty()
   tab.tap("Save MIDI")
   expect becomes_true(10s, () => tab.downloads().size == 1)
   expect read_midi(tab.downloads()[0].body).summary() == "40 for 16: 55 0-16, 60 0-16, 64 0-16"

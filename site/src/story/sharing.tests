@@ -1,5 +1,7 @@
 import test_tabs { css, open_tab, wait }
-import ../helpers { SilentSpeaker, frames, lengths, open_and_play, play, singers, voices_stopped }
+import ../helpers {
+  SilentSpeaker, frames, lengths, open_and_play, play, singers, voices_started, voices_stopped,
+}
 import ../sound/speaker { Speaker }
 
 with test_tabs, Speaker = SilentSpeaker {}
@@ -14,11 +16,11 @@ test "the link has the whole walk, even in the middle of a replay" {
 
 test "a link opens its walk in silence, and offers to play it" {
   tab = open_tab("/#Gm-LP")
-  expect frames(tab) == "Gm L E♭ P E♭m" and Speaker.start.calls.is_empty()
+  expect frames(tab) == "Gm L E♭ P E♭m" and voices_started().is_empty()
   expect tab.is_visible("This link holds a walk of 2 flips.")
   tab.click("Play it")
   wait(5s)
-  expect Speaker.start.calls.map(call => Int(call.args.sung)) == [7, 10, 2, 3, 6]
+  expect voices_started() == [7, 10, 2, 3, 6]
   expect tab.is_visible("The villain sweeps in.")
   tab.click("Undo")
   expect frames(tab) == ""
@@ -27,7 +29,7 @@ test "a link opens its walk in silence, and offers to play it" {
 test "a link that lands next door shows that handoff in silence, and one Undo takes all of it back" {
   tab = open_and_play("")
   tab.visit("/#C-LRPLR-211114-90")
-  expect Speaker.start.calls.size == 3 and voices_stopped() == [0, 4, 7]
+  expect voices_started().size == 3 and voices_stopped() == [0, 4, 7]
   expect tab.texts(css(".subtitle"))
     == ["C and G keep singing. E hands off to E♭, one semitone down."]
   tab.click("Undo")

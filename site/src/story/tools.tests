@@ -1,7 +1,7 @@
 import test_tabs { BrowserTab, css, open_tab, wait }
 import ../helpers {
   SilentSpeaker, chord_name, frames, give_length, lengths, open_and_play, play, singers, tile,
-  voices_started, voices_stopped,
+  voices_sounding, voices_started, voices_stopped, voices_with_slides,
 }
 import ../sound/speaker { Speaker }
 
@@ -14,7 +14,7 @@ test "Undo takes back a flip at a time, and at last puts the lights out" {
   expect frames(tab) == "C"
   play(tab, "ctrl+z ctrl+z")
   expect singers(tab) == "" and tab.is_disabled("Undo")
-  expect Speaker.stop.calls.size == Speaker.start.calls.size
+  expect voices_sounding().is_empty()
 }
 
 test "Undo keeps the last thousand steps" {
@@ -68,19 +68,19 @@ test "the camera comes back from far away for a new walk" {
 test "on a dark wall, the keys for a walk do nothing" {
   tab = open_tab("/")
   play(tab, "h backspace n escape m m")
-  expect frames(tab) == "" and tab.is_disabled("Undo") and Speaker.start.calls.is_empty()
+  expect frames(tab) == "" and tab.is_disabled("Undo") and voices_started().is_empty()
 }
 
 test "a replay sings the walk again from its start, and adds nothing to it" {
   tab = open_and_play("p l r")
   tab.click("Replay")
   expect frames(tab) == "C" and singers(tab) == "C E G"
-  sung_before = Speaker.start.calls.size
+  sung_before = voices_started().size
   wait(1.5s)
   expect frames(tab) == "C P Cm"
   wait(5s)
   expect frames(tab) == "C P Cm L A♭ R Fm" and tab.is_enabled("Replay")
-  expect Speaker.start.calls[sung_before..].map(call => Int(call.args.sung)) == [3, 8, 5]
+  expect voices_started()[sung_before..] == [3, 8, 5]
   tab.click("Undo")
   expect frames(tab) == "C P Cm L A♭"
 }
@@ -150,13 +150,13 @@ test "a replay holds each frame for its length, and goes straight over a passing
     () => chord_name(tab) != "E minor",
     () => {
       wait(1.99s)
-      expect singers(tab) == "C E G" and voices_started() == "0:0 4:0 7:0"
+      expect singers(tab) == "C E G" and voices_with_slides() == "0:0 4:0 7:0"
       wait(20ms)
     },
   )
 
   expect singers(tab) == "B E G♯/A♭"
-  expect voices_started() == "0:0 4:0 7:0 8:1 11:-1" and voices_stopped() == [0, 7]
+  expect voices_with_slides() == "0:0 4:0 7:0 8:1 11:-1" and voices_stopped() == [0, 7]
   expect tab.texts(css(".subtitle")) == ["C major to E major, by L P. E keeps singing."]
   wait(980ms)
   expect tab.is_visible("Stop")
@@ -171,7 +171,7 @@ test "a replay holds each frame for its length, and goes straight over a passing
 test "between chords that share no note, all three voices slide" {
   tab = replay_link("C-PLP-1001-60")
   wait(1.1s)
-  expect voices_started() == "0:0 4:0 7:0 8:1 11:-1 3:-1" and voices_stopped() == [0, 4, 7]
+  expect voices_with_slides() == "0:0 4:0 7:0 8:1 11:-1 3:-1" and voices_stopped() == [0, 4, 7]
   expect tab.texts(css(".subtitle")) == ["C major to G♯ minor, by P L P. Every voice slides."]
   play(tab, "r")
   expect tab.texts(css(".subtitle"))
@@ -187,18 +187,18 @@ test "a cut that lands next door is still told as a cut" {
 test "an old link is replayed a flip a second" {
   tab = replay_link("C-LP")
   wait(0.99s)
-  expect voices_started() == "0:0 4:0 7:0"
+  expect voices_with_slides() == "0:0 4:0 7:0"
   wait(1s)
-  expect voices_started() == "0:0 4:0 7:0 11:-1"
+  expect voices_with_slides() == "0:0 4:0 7:0 11:-1"
   expect tab.is_visible("E and G keep singing. C hands off to B, one semitone down.")
   wait(20ms)
-  expect voices_started() == "0:0 4:0 7:0 11:-1 8:1"
+  expect voices_with_slides() == "0:0 4:0 7:0 11:-1 8:1"
 }
 
 test "the twenty-second limit doesn't cut a replay short" {
   _ = replay_link("C-PP-808-40")
   wait(24s)
-  expect voices_started() == "0:0 4:0 7:0" and voices_stopped().is_empty()
+  expect voices_with_slides() == "0:0 4:0 7:0" and voices_stopped().is_empty()
 }
 
 test "asking to go where the light already is doesn't stretch a long frame" {
@@ -224,7 +224,7 @@ test "a walk home sings every flip at its own pace, whatever the lengths and the
   wait(0.99s)
   expect chord_name(tab) == "E minor"
   wait(20ms)
-  expect chord_name(tab) == "C major" and voices_started() == "4:0 7:0 11:0 0:1"
+  expect chord_name(tab) == "C major" and voices_with_slides() == "4:0 7:0 11:0 0:1"
 }
 
 test "Make this home ends a replay, and Undo brings back the part that was heard and then the rest" {
