@@ -1,5 +1,5 @@
 import test_tabs { css, open_tab, role, wait }
-import ./helpers { SilentSpeaker, voices_sounding, voices_started }
+import ./helpers { SilentSpeaker, replay_link, voices_sounding, voices_started }
 import ./sound/speaker { Speaker }
 
 with test_tabs, Speaker = SilentSpeaker {}
@@ -24,8 +24,7 @@ test "one Escape puts a tip away and stops the scene" {
 }
 
 test "one Escape stops a replay while a link's notice has the focus" {
-  tab = open_tab("/#C-LPLPRL")
-  tab.click("Replay")
+  tab = replay_link("C-LPLPRL")
   tab.press("f8")
   expect tab.is_focused("Play it") and voices_sounding().size == 3
   tab.press("escape")

@@ -37,6 +37,14 @@ pub fn open_and_play(keys: Str) -> BrowserTab {
   tab
 }
 
+// Opens a link such as "C-PLR", and presses Replay.
+pub fn replay_link(code: Str, is_looping: Bool = false) -> BrowserTab {
+  tab = open_tab("/#{code}")
+  if is_looping { tab.click("Loop") }
+  tab.click("Replay")
+  tab
+}
+
 // The strip of film as far as the lit frame, such as "C P Cm".
 pub fn frames(tab: BrowserTab) -> Text {
   tab.texts(css(".film .earlier, .film li:not(.to-come) :is(small, .still)")).join(" ")

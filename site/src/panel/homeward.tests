@@ -1,5 +1,5 @@
 import test_tabs { BrowserTab, css, open_tab, wait }
-import ../helpers { SilentSpeaker, chord_name, frames, open_and_play, play, tile }
+import ../helpers { SilentSpeaker, chord_name, frames, open_and_play, play, replay_link, tile }
 import ../sound/speaker { Speaker }
 
 with test_tabs, Speaker = SilentSpeaker {}
@@ -81,8 +81,7 @@ test "chords that Undo took out don't count as heard" {
 }
 
 test "chords that a branch took out don't count as heard" {
-  tab = open_tab("/#C-PLPLPL")
-  tab.click("Replay")
+  tab = replay_link("C-PLPLPL")
   wait(2.5s)
   tab.press("p")
   expect frames(tab) == "C P Cm L A♭ P G♯m" and offered(tab) == "L E, P Em, L C"
@@ -114,8 +113,7 @@ test "the way home is the same after a reload, from a link, and after New walk a
 
 test "in a replay only the walk so far counts, for H too, and passing frames are part of it" {
   (code, time) = each(("C-PLPLPL", 3.5s), ("C-PLPLPL-1001111-60", 1.5s))
-  tab = open_tab("/#{code}")
-  tab.click("Replay")
+  tab = replay_link(code)
   wait(time)
   expect chord_name(tab) == "G♯ minor" and offered(tab) == "L E, P Em, L C"
   tab.press("h")

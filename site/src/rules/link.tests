@@ -26,7 +26,7 @@ test "a link holds the lengths and the tempo" {
   expect decode("C--8-40").map(encode) == "C--8-40"
 }
 
-test "an old link has one beat for each frame, at 60" {
+test "a link with no lengths or tempo has one beat for each frame, at 60" {
   expect decode("C-LP")?.lengths == [:one, :one, :one] and decode("C-LP")?.tempo == 60
   expect decode("C-LP-111-60").map(encode) == "C-LP"
 }

@@ -1,5 +1,5 @@
 import test_tabs { css, open_tab, wait }
-import ../helpers { SilentSpeaker, frames, open_and_play, play }
+import ../helpers { SilentSpeaker, frames, open_and_play, play, replay_link }
 import ../sound/speaker { Speaker }
 
 with test_tabs, Speaker = SilentSpeaker {}
@@ -34,8 +34,7 @@ test "before the first chord, the film says what it's for" {
 }
 
 test "during a replay the strip shows the frames to come, and marks the one being sung" {
-  tab = open_tab("/#C-LPR-1021-60")
-  tab.click("Replay")
+  tab = replay_link("C-LPR-1021-60")
   expect tab.texts(css(".film [aria-current=true]")) == ["C 1 beat"]
   expect tab.texts(css(".to-come")) == ["L Em passing", "P E 2 beats", "R C♯m 1 beat"]
   wait(1.5s)
@@ -45,7 +44,6 @@ test "during a replay the strip shows the frames to come, and marks the one bein
 
 test "a long replay shows the next hundred frames, and counts the rest" {
   set_time_limit(120s)
-  tab = open_tab("/#C-{"RL".repeat(120)}")
-  tab.click("Replay")
+  tab = replay_link("C-{"RL".repeat(120)}")
   expect frames(tab) == "C" and tab.count(css(".to-come")) == 100 and tab.is_visible("140 later")
 }
