@@ -51,7 +51,7 @@ main {
 .stage { grid-area: stage; position: relative; overflow: hidden; container-type: size }
 
 /*
- * The rows are for the controls, the wide shot's frame and the subtitles. The last has room for a
+ * The rows are for the controls, the wide shot's bounds and the subtitles. The last has room for a
  * notice, so that the wall keeps its size as those come and go.
  */
 .stage.wide-shot {

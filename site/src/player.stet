@@ -72,7 +72,7 @@ fn perform(cue: Cue) {
   was_replaying = @is_replaying
   change = @show.apply(cue)
 
-  // A replay can cut over three times a second, and a fade at each would make the wall flash.
+  // A replay can make the camera jump three times a second, and a fade at each would be a flash.
   camera.look_at(@lit else c_major, not was_replaying and not @is_replaying)
   choir.change_voices(change.from, change.to, change.is_cut, @ensemble)
 }

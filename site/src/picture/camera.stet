@@ -2,15 +2,15 @@
 import browser
 import page
 import ../rules/wall { Triangle }
-import ./framing { Stage }
 import ./geometry { Extent, Point }
+import ./wide_shot { Stage }
 
 // The camera trails a little behind its subject, so that a small loop doesn't shake the wall.
 pub var subject = geometry.center_of(wall.c_major)
 pub var position = geometry.center_of(wall.c_major)
 
-// How many times the camera has had too far to glide, and has cut to a new shot instead.
-pub var cuts = 0
+// How many times the camera has had too far to glide, and has jumped to a new shot instead.
+pub var jumps = 0
 
 // Whether the latest shot came in from the dark.
 pub var fades_in = true
@@ -19,7 +19,7 @@ pub fn look_at(triangle: Triangle, may_fade: Bool) {
   @subject = geometry.center_of(triangle)
   next = geometry.follow(@position, @subject)
   if not geometry.can_glide(@position, next) {
-    @cuts += 1
+    @jumps += 1
     @fades_in = may_fade
   }
 
@@ -32,7 +32,7 @@ pub var is_wide = false
 var stage = Stage { width: 912, above: 58, room: 506, below: 123 }
 
 // The part of the wall that the picture is fitted to, as far as it reaches from the middle.
-pub live frame = if @is_wide { @stage.frame().reach } else { geometry.close_reach }
+pub live bounds = if @is_wide { @stage.bounds().reach } else { geometry.close_reach }
 
 // The wide shot is centered on the subject, while the wall is drawn round the position.
 pub live extent =

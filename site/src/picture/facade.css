@@ -59,7 +59,7 @@
   .facade { --lift: 4rem; --zoom: 1.3 }
 }
 
-/* The frame fits between the controls and the subtitles, and the wall spills out to fill the stage. */
+/* The bounds fit between the controls and the subtitles, and the wall spills out to fill the stage. */
 :global(.wide-shot) .facade { position: static; grid-row: 2; width: 100%; height: 100% }
 :global(.wide-shot) .world { transform: translate(var(--close-up)) }
 

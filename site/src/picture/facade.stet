@@ -23,7 +23,7 @@ pub view Facade() {
   <svg
     class="facade"
     class.waiting={player.current is none and player.knocked is none}
-    viewBox="{-camera.frame.x} {-camera.frame.y} {2 * camera.frame.x} {2 * camera.frame.y}"
+    viewBox="{-camera.bounds.x} {-camera.bounds.y} {2 * camera.bounds.x} {2 * camera.bounds.y}"
     preserveAspectRatio={if camera.is_wide { "xMidYMid meet" } else { "xMidYMid slice" }}
     role="img"
     aria-label="An apartment wall at night, with a note in each window"
@@ -32,7 +32,7 @@ pub view Facade() {
     <g
       class="world"
       class.fading={camera.fades_in}
-      key={camera.cuts}
+      key={camera.jumps}
       style.--loose-shot="{-camera.position.x}px, {-camera.position.y}px"
       style.--close-up="{-camera.subject.x}px, {-camera.subject.y}px"
     >

@@ -42,7 +42,7 @@ test "a glide begins with every window in view still drawn" (
   }
 }
 
-test "the camera glides after a flip, and never cuts" (lit: Triangle, flip: Flip, x: i8, y: i8) {
+test "the camera glides after a flip, and never jumps" (lit: Triangle, flip: Flip, x: i8, y: i8) {
   near = Triangle {
     ..lit,
     root: Apartment { column: lit.root.column % 9, floor: lit.root.floor % 9 },

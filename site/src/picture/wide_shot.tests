@@ -5,8 +5,8 @@ import ../rules/wall { Apartment, Triangle }
 const upright_phone = Stage { width: 390, above: 46, room: 328, below: 99 }
 const sideways_phone = Stage { width: 472, above: 35, room: 183, below: 70 }
 
-expect upright_phone.frame() == :tall and sideways_phone.frame() == :flat
-expect Stage { width: 3072, above: 58, room: 1006, below: 123 }.frame() == :tall
+expect upright_phone.bounds() == :tall and sideways_phone.bounds() == :flat
+expect Stage { width: 3072, above: 58, room: 1006, below: 123 }.bounds() == :tall
 
 // The room's height sets the scale on a phone, and the width does on an upright tablet.
 expect upright_phone.reach() == Point { x: 488, y: 658 }
@@ -19,16 +19,16 @@ fn each_chord() -> Triangle {
   Triangle { root, quality: each(Quality.major, Quality.minor) }
 }
 
-test "for any chord and home, each frame has the singers, their namesakes and any way home" {
-  (frame, home, lit) = (each(Frame.tall, Frame.flat), each_chord(), each_chord())
+test "for any chord and home, either bounds have the singers, their namesakes and any way home" {
+  (bounds, home, lit) = (each(Bounds.tall, Bounds.flat), each_chord(), each_chord())
   light = geometry.center_of(lit)
 
   // No window or house reaches more than 29 to a side, and they reach 43 and 27 up and down.
-  shown = geometry.apartments_around(light, geometry.Extent.covering(frame.reach))
+  shown = geometry.apartments_around(light, geometry.Extent.covering(bounds.reach))
     .filter(window => {
       place = geometry.place_of(window)
-      (place.x - light.x).abs() + 29 <= frame.reach.x
-        and (place.y - light.y).abs() + 43 <= frame.reach.y
+      (place.x - light.x).abs() + 29 <= bounds.reach.x
+        and (place.y - light.y).abs() + 43 <= bounds.reach.y
     })
 
   for singer in lit.corners() {
@@ -37,7 +37,7 @@ test "for any chord and home, each frame has the singers, their namesakes and an
 
   for step in shortest_ways(lit, home.chord()).flat_map(way => way.triangles) {
     sign = geometry.center_of(step)
-    expect (sign.x - light.x).abs() + 29 <= frame.reach.x
-    expect (sign.y - light.y).abs() + 27 <= frame.reach.y
+    expect (sign.x - light.x).abs() + 29 <= bounds.reach.x
+    expect (sign.y - light.y).abs() + 27 <= bounds.reach.y
   }
 }
