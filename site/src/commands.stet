@@ -62,8 +62,8 @@ pub fn run(chosen: Action) {
     :flip_over(edge) => player.flip(wall.flip_over(player.lit?.quality else :major, edge))
     :knock(rung) => player.knock(rung)
     :go_home => player.go_home()
-    :undo => player.take_back()
-    :new_walk => player.lights_out()
+    :undo => player.undo()
+    :new_walk => player.new_walk()
     :hush => player.hush()
     :mute => player.toggle_mute()
     :wide_shot => camera.toggle_wide()

@@ -10,18 +10,18 @@ import ./rules/walk { Walk }
 import ./rules/wall { Triangle, c_major }
 import ./sound/choir
 import ./sound/speaker { Ensemble, Speaker }
-import ./story/saving
+import ./story/tab_storage
 
 // How long the chord that's lit lasts, before the plan goes on.
 fn pace_of(performance: Performance) -> Duration {
-  // Each beat starts a new breath, so the end of one never cuts a replay short.
+  // Each advance starts a new breath, so the end of one never cuts a replay short.
   claim result < longest_breath
 
   match performance.plan {
     :walking_to(_) => 650ms
     :scene(_) => 1.2s
-    :replay(whole) if performance.step() is some(frame) =>
-      whole.lengths[frame].duration(whole.tempo)
+    :replay(whole) if performance.step() is some(lit_step) =>
+      whole.lengths[lit_step].duration(whole.tempo)
     else => 1s
   }
 }
@@ -34,7 +34,7 @@ fn leeway_of(performance: Performance) -> Duration {
 // A chord that's left alone ends after this long, so that the page doesn't drone on.
 const longest_breath = 20s
 
-var show = Performance(saving.saved_walk())
+var show = Performance(tab_storage.stored_walk())
 
 pub var ensemble = Ensemble.choir
 
@@ -92,7 +92,7 @@ fn conduct(cue: Cue) {
   if cue is :replay or not @is_replaying { keep_time() }
 }
 
-// Beats time until the plan is over, or has been called off.
+// Advances the plan as each chord's time is up, until it's over or has been called off.
 action keep_time() {
   restart if running
 
@@ -103,8 +103,8 @@ action keep_time() {
     began = Clock.monotonic() - first
     due = timing.next_due(due, began, pace_of(@show), leeway_of(@show))
     await sleep(due - began)
-    if not @show.has_next_beat() { break }
-    sing(:beat)
+    if not @show.can_advance() { break }
+    sing(:advance)
   }
 
   perform(:stop)
@@ -136,15 +136,15 @@ pub fn start_replay() { conduct(:replay) }
 
 pub fn open(take received: Walk) { perform(:open(received)) }
 
-pub fn move_in() { sing(:move_in) }
+pub fn make_home() { sing(:make_home) }
 
-pub fn lights_out() { sing(:lights_out) }
+pub fn new_walk() { sing(:new_walk) }
 
-pub fn take_back() { sing(:undo) }
+pub fn undo() { sing(:undo) }
 
 pub fn toggle_mute() { sing(:toggle_mute) }
 
-pub fn set_length(frame: Int, length: Length) { perform(:set_length(frame, length)) }
+pub fn set_length(step: Int, length: Length) { perform(:set_length(step, length)) }
 
 pub fn set_tempo(tempo: Tempo) { perform(:set_tempo(tempo)) }
 

@@ -43,7 +43,7 @@ pub view Homeward(walk: Walk) {
         class="ghost"
         disabled={is_home}
         data-tip="Begin a new walk from this chord"
-        on.click={player.move_in()}
+        on.click={player.make_home()}
       >
         "Make this home"
       </button>

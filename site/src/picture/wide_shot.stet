@@ -41,7 +41,7 @@ spec fn Bounds.take_in(self, lit: Triangle, place: Point, across: Int, down: Int
 }
 
 // The columns and floors from a singer to the namesake that's across the light from them.
-spec fn Bounds.step_to_namesake(self, lit: Triangle, singer: Apartment) -> (Int, Int) {
+spec fn Bounds.offset_to_namesake(self, lit: Triangle, singer: Apartment) -> (Int, Int) {
   is_low = singer.floor == lit.root.floor - Int(lit.quality == :minor)
   is_rightmost = singer.column == lit.root.column + 1 and singer.floor == lit.root.floor
   match self {
@@ -59,7 +59,7 @@ pub proof fn a_singer_and_a_namesake_are_in_bounds(
 ) {
   require lit.corners().has(singer)
   require (other.column - singer.column, other.floor - singer.floor)
-    == bounds.step_to_namesake(lit, singer)
+    == bounds.offset_to_namesake(lit, singer)
   claim other.note() == singer.note()
   claim not lit.corners().has(other)
   claim bounds.take_in(lit, geometry.place_of(singer), 29, 43)

@@ -49,7 +49,7 @@ pub fn Performance.new(take resumed: Walk?) -> Performance {
 
 pub fn Performance.lit(self) -> Triangle? { @current?.here() }
 
-// The frame that's lit.
+// The step of the frame that's lit.
 pub fn Performance.step(self) -> Int? { @current?.flips.size }
 
 // None is silence.
@@ -60,8 +60,8 @@ pub fn Performance.sounding(self) -> Chord? {
   if @is_resting or @is_muted { none } else { @lit()?.chord() }
 }
 
-// A `beat` plays the plan's next flip, or a replay's next frame, and `stop` calls the plan off. The
-// voices end at a `rest`, and `sing` brings them back.
+// `advance` plays the plan's next flip, or a replay's next frame, and `stop` calls the plan off.
+// The voices end at a `rest`, and `sing` brings them back.
 pub type Cue =
   | flip(Flip)
   | choose(Triangle)
@@ -69,10 +69,10 @@ pub type Cue =
   | play(Scene)
   | replay
   | open(Walk)
-  | move_in
-  | lights_out
+  | make_home
+  | new_walk
   | undo
-  | beat
+  | advance
   | stop
   | rest
   | sing
@@ -88,11 +88,11 @@ pub fn Performance.apply(edit self, cue: Cue) -> SoundChange {
   claim result.from == old @sounding() and result.to == @sounding()
 
   // Silence would keep the rule about voices too, so every cue but these has to be heard.
-  claim if cue is not :beat | :stop | :rest | :open(_) and not is_about_timing(cue) {
+  claim if cue is not :advance | :stop | :rest | :open(_) and not is_about_timing(cue) {
     @is_muted or @sounding() == @current?.here().chord()
   }
 
-  claim if cue is :rest | :open(_) | :lights_out { @sounding() is none }
+  claim if cue is :rest | :open(_) | :new_walk { @sounding() is none }
   claim (@is_muted != old @is_muted) == (cue is :toggle_mute)
   claim (@is_looping != old @is_looping) == (cue is :toggle_loop)
 
@@ -100,8 +100,8 @@ pub fn Performance.apply(edit self, cue: Cue) -> SoundChange {
     @plan is :idle and will_be(@current, @planned, walk, [flip])
   }
 
-  // The way that's taken is the one that was offered. Each beat plays one flip of it, and the cues
-  // that are only about sound leave it alone.
+  // The way that's taken is the one that was offered. Each advance plays one flip of it, and the
+  // cues that are only about sound leave it alone.
   claim if cue is :go_home and not old @ignores(cue) and old @current is some(walk) {
     @plan is :walking_home and will_be(@current, @planned, walk, walk.way_home())
   }
@@ -110,19 +110,19 @@ pub fn Performance.apply(edit self, cue: Cue) -> SoundChange {
     @plan == :walking_to(target) and will_be(@current, @planned, walk, walk.here().path_to(target))
   }
 
-  claim if cue is :beat and old @has_next_beat() {
+  claim if cue is :advance and old @can_advance() {
     @plan == old @plan and (@is_muted or @sounding() is not none)
   }
 
-  claim if cue is :beat and @plan is not :replay(_) and old @current is some(walk) {
+  claim if cue is :advance and @plan is not :replay(_) and old @current is some(walk) {
     will_be(@current, @planned, walk, old @planned)
       and @planned.size == max(0, old @planned.size - 1)
   }
 
-  // In a replay, each beat lights the next frame that's sung. If it goes over any, the voices
+  // In a replay, each advance lights the next frame that's sung. If it goes over any, the voices
   // slide.
-  claim if cue is :beat and old @plan is :replay(whole) and old @step() is some(step) {
-    piece.follows(whole, step, if old @has_next_beat() { @step() } else { none }, @is_looping)
+  claim if cue is :advance and old @plan is :replay(whole) and old @step() is some(step) {
+    piece.follows(whole, step, if old @can_advance() { @step() } else { none }, @is_looping)
       and (result.is_cut or @step() == step + 1 or @lit()?.chord() == old @lit()?.chord())
   }
 
@@ -163,7 +163,7 @@ pub fn Performance.apply(edit self, cue: Cue) -> SoundChange {
   }
 
   // A flip, a branch or a replay leaves the tempo and each frame's length as they were.
-  claim if cue is not :undo | :lights_out | :move_in | :open(_) and not is_about_timing(cue) {
+  claim if cue is not :undo | :new_walk | :make_home | :open(_) and not is_about_timing(cue) {
     if old @whole_walk() is some(whole) and old @step() is some(step) {
       @whole_walk() is some(walk)
         and walk.tempo == whole.tempo
@@ -178,13 +178,13 @@ pub fn Performance.apply(edit self, cue: Cue) -> SoundChange {
   }
 
   // Unless a cue is meant to replace the walk, it keeps all of it or goes on from the lit triangle.
-  claim if cue is not :undo | :lights_out | :move_in | :open(_) and old @current is some(walk) {
+  claim if cue is not :undo | :new_walk | :make_home | :open(_) and old @current is some(walk) {
     (old @whole_walk() is some(whole) and will_be(@whole_walk(), [], whole, []))
       or (any flip: Flip { will_be(@whole_walk(), [], walk, [flip]) })
   }
 
   // One Undo brings back all of a walk that was cleared, or that a link took the place of.
-  claim if cue is :lights_out | :open(_) and old @whole_walk() is some(whole) { @undone() == whole }
+  claim if cue is :new_walk | :open(_) and old @whole_walk() is some(whole) { @undone() == whole }
 
   claim if cue is :choose(target) and old @current is none {
     @current is some(walk) and walk.triangles == [target]
@@ -203,7 +203,7 @@ pub fn Performance.apply(edit self, cue: Cue) -> SoundChange {
   claim if @current == old @current { @last_move == old @last_move }
 
   (from, origin, step) = (@sounding(), @lit(), @step())
-  (is_beat, passing_step) = (cue is :beat and @has_next_beat(), @passing_step())
+  (is_advance, passing_step) = (cue is :advance and @can_advance(), @passing_step())
   match cue {
     :flip(flip) => @flip(flip)
     :choose(triangle) => @choose(triangle)
@@ -211,10 +211,10 @@ pub fn Performance.apply(edit self, cue: Cue) -> SoundChange {
     :play(scene) => @play(scene)
     :replay => @replay()
     :open(received) => @open(received)
-    :move_in => @move_in()
-    :lights_out => @lights_out()
+    :make_home => @make_home()
+    :new_walk => @new_walk()
     :undo => @undo()
-    :beat => @beat()
+    :advance => @advance()
     :stop => @stop()
     :rest => @is_resting = true
     :sing => @is_resting = false
@@ -222,20 +222,20 @@ pub fn Performance.apply(edit self, cue: Cue) -> SoundChange {
       @is_muted = not @is_muted
       @is_resting = false
     }
-    :set_length(frame, length) => @set_length(frame, length)
+    :set_length(frame_step, length) => @set_length(frame_step, length)
     :set_tempo(tempo) => @set_tempo(tempo)
     :toggle_loop => @is_looping = not @is_looping
   }
 
   // Once a branch has gone on from the lit frame, that's no longer the last, and can be passing.
-  if cue is :flip(_) | :choose(_) | :go_home | :play(_) and passing_step is some(frame) {
-    if edit @current is some(walk) { walk.set_length(frame, :passing) }
+  if cue is :flip(_) | :choose(_) | :go_home | :play(_) and passing_step is some(passing) {
+    if edit @current is some(walk) { walk.set_length(passing, :passing) }
   }
 
   has_moved = @lit() != origin or @step() != step
   if has_moved { @last_move = move_between(origin, @lit()) }
-  cut = if is_beat { @cut_from(step) } else { none }
-  if has_moved or is_beat or cue is :replay | :open(_) | :undo { @last_cut = cut }
+  cut = if is_advance { @cut_from(step) } else { none }
+  if has_moved or is_advance or cue is :replay | :open(_) | :undo { @last_cut = cut }
   SoundChange { from, to: @sounding(), is_cut: cut is not none }
 }
 
@@ -283,7 +283,7 @@ fn Performance.change_to(edit self, take next: Walk?) {
   @is_resting = false
 }
 
-pub fn Performance.has_next_beat(self) -> Bool {
+pub fn Performance.can_advance(self) -> Bool {
   not @planned.is_empty() or (@plan is :replay(_) and @is_looping)
 }
 
@@ -297,8 +297,8 @@ fn Performance.cut_from(self, step: Int?) -> Cut? {
   if @plan is :replay(whole) { piece.cut_between(whole, try step, try @step()) } else { none }
 }
 
-fn Performance.beat(edit self) {
-  if not @has_next_beat() { return }
+fn Performance.advance(edit self) {
+  if not @can_advance() { return }
   @is_resting = false
   if @plan is :replay(whole) and @step() is some(step) {
     if piece.next_step(whole, step, @is_looping) is some(next) { @replay_from(whole, next) }
@@ -347,7 +347,7 @@ fn Performance.choose(edit self, triangle: Triangle) {
   here = @lit() else return @change_to(Walk(triangle))
   @planned = here.path_to(triangle)
   @plan = :walking_to(triangle)
-  @beat()
+  @advance()
 }
 
 fn Performance.go_home(edit self) {
@@ -357,17 +357,17 @@ fn Performance.go_home(edit self) {
   walk = @current else return
   @planned = walk.way_home()
   @plan = :walking_home
-  @beat()
+  @advance()
 }
 
-// On a dark wall, C major has the first beat to itself.
+// On a dark wall, C major is heard first.
 fn Performance.play(edit self, scene: Scene) {
   @take_over()
   was_dark = @current is none
   if was_dark { @change_to(Walk(c_major)) }
   @planned = scene.flips()
   @plan = :scene(scene)
-  if not was_dark { @beat() }
+  if not was_dark { @advance() }
 }
 
 fn Performance.replay(edit self) {
@@ -385,12 +385,12 @@ fn Performance.open(edit self, take received: Walk) {
 }
 
 // Begins a new walk, whose home is the chord that's lit.
-fn Performance.move_in(edit self) {
+fn Performance.make_home(edit self) {
   @take_over()
   if @lit() is some(lit) { @change_to(Walk(lit)) }
 }
 
-fn Performance.lights_out(edit self) {
+fn Performance.new_walk(edit self) {
   @stop()
   @change_to(none)
 }

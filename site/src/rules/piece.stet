@@ -29,7 +29,7 @@ fn frames_in_round(walk: Walk, is_looping: Bool) -> Int {
   if is_looping and has_come_home { walk.flips.size } else { walk.lengths.size }
 }
 
-// The frame that's sung after this one, or none if the piece is over.
+// The step of the frame that's sung after this one, or none if the piece is over.
 pub fn next_step(walk: Walk, step: Int, is_looping: Bool) -> Int? {
   require 0 <= step <= walk.flips.size
   claim follows(walk, step, result, is_looping)

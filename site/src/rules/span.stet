@@ -10,11 +10,11 @@ const most_added = 500
 // The frames from `first` up to `end`.
 pub data Span { first: Int, end: Int } where 0 <= first <= end
 
-pub fn Span.around(lit: Int, frames: Int) -> Span {
-  require 0 <= lit < frames
-  claim result.has(lit) and result.end <= frames
+pub fn Span.around(step: Int, frame_count: Int) -> Span {
+  require 0 <= step < frame_count
+  claim result.has(step) and result.end <= frame_count
 
-  Span { first: max(0, lit + 1 - most_frames), end: min(frames, lit + 1 + most_frames) }
+  Span { first: max(0, step + 1 - most_frames), end: min(frame_count, step + 1 + most_frames) }
 }
 
 spec fn Span.has(self, step: Int) -> Bool { @first <= step < @end }

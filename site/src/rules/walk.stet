@@ -1,4 +1,5 @@
-// A walk is a triangle that was lit, and all the flips since. Its start is step 0.
+// A walk is a triangle that was lit, and all the flips since. Each of its triangles is a frame of
+// the film. A frame's number is always called its step, and the first is step 0.
 import ./chord { Chord, Flip }
 import ./timing { Length, Tempo }
 import ./wall { Triangle }
@@ -7,7 +8,7 @@ import ./way_home
 pub type Walk {
   pub readonly triangles: List<Triangle>,
   pub readonly flips: List<Flip>,
-  // Each step is a frame of the film, and has a length.
+  // Each frame has one.
   pub readonly lengths: List<Length>,
   pub readonly tempo: Tempo,
 }

@@ -4,12 +4,12 @@ import router
 import widgets/toasts
 import ../player
 import ../rules/link
-import ./saving
+import ./tab_storage
 
 pub action copy_link() {
   skip if running
 
-  code = saving.code else return
+  code = tab_storage.code else return
   router.replace("#{code}")
   if await Clipboard.write("{window.origin}{Window.address()}") {
     toasts.show("The link to this walk is copied.", kind: :success)
@@ -25,15 +25,15 @@ task open_link {
   offer_to_play.stop()
   code = router.fragment()
   if code.is_empty() { return }
-  if saving.code != code {
+  if tab_storage.code != code {
     received =
       link.decode(code) else return toasts.show("That link doesn't hold a walk.", kind: :warning)
     offer_to_play(received.flips.size)
     player.open(received)
   }
 
-  opened = saving.code
-  await until saving.code != opened
+  opened = tab_storage.code
+  await until tab_storage.code != opened
   (page, _) = Window.address().cut('#')
   router.replace(Href.on_this_site(page) else "./")
 }

@@ -11,7 +11,7 @@ pub view Tools() {
       disabled={not player.can_undo}
       data-tip="Take back the last change"
       data-tip-keys="Backspace"
-      on.click={player.take_back()}
+      on.click={player.undo()}
     >
       <Icon name={icons.undo_2}/>"Undo"
     </button>
@@ -20,7 +20,7 @@ pub view Tools() {
       disabled={player.current is none}
       data-tip="Turn the lights out"
       data-tip-keys="N"
-      on.click={player.lights_out()}
+      on.click={player.new_walk()}
     >
       <Icon name={icons.lightbulb_off}/>"New walk"
     </button>

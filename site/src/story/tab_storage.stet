@@ -7,9 +7,9 @@ const storage_key = "walk"
 
 pub live code = player.whole_walk.map(link.encode)
 
-pub fn saved_walk() -> Walk? { link.decode(try Storage.get(:tab, storage_key)) }
+pub fn stored_walk() -> Walk? { link.decode(try Storage.get(:tab, storage_key)) }
 
-task save_walk {
+task store_walk {
   restart on @code
 
   // In a browser that allows no storage, the page still plays.
