@@ -85,6 +85,8 @@ pub type Cue =
 pub data SoundChange { from: Chord?, to: Chord?, is_cut: Bool }
 
 pub fn Performance.apply(edit self, cue: Cue) -> SoundChange {
+  // --- The sound ---
+
   claim result.from == old @sounding() and result.to == @sounding()
 
   // Silence would keep the rule about voices too, so every cue but these has to be heard.
@@ -94,51 +96,79 @@ pub fn Performance.apply(edit self, cue: Cue) -> SoundChange {
 
   claim if cue is :rest | :open(_) | :new_walk { @sounding() is none }
   claim (@is_muted != old @is_muted) == (cue is :toggle_mute)
-  claim (@is_looping != old @is_looping) == (cue is :toggle_loop)
 
-  claim if cue is :flip(flip) and old @current is some(walk) {
-    @plan is :idle and will_be(@current, @planned, walk, [flip])
-  }
+  // --- Starting a plan ---
 
-  // The way that's taken is the one that was offered. Each advance plays one flip of it, and the
-  // cues that are only about sound leave it alone.
-  claim if cue is :go_home and not old @ignores(cue) and old @current is some(walk) {
-    @plan is :walking_home and will_be(@current, @planned, walk, walk.way_home())
+  claim if cue is :choose(target) and old @current is none {
+    @current is some(walk) and walk.triangles == [target]
   }
 
   claim if cue is :choose(target) and not old @ignores(cue) and old @current is some(walk) {
     @plan == :walking_to(target) and will_be(@current, @planned, walk, walk.here().path_to(target))
   }
 
+  // The way that's taken is the one that was offered.
+  claim if cue is :go_home and not old @ignores(cue) and old @current is some(walk) {
+    @plan is :walking_home and will_be(@current, @planned, walk, walk.way_home())
+  }
+
+  claim if cue is :replay and old @whole_walk() is some(whole) {
+    will_be(@current, @planned, whole, [])
+  }
+
+  // --- Playing a plan ---
+
   claim if cue is :advance and old @can_advance() {
     @plan == old @plan and (@is_muted or @sounding() is not none)
   }
 
+  // Outside a replay, each advance plays one flip.
   claim if cue is :advance and @plan is not :replay(_) and old @current is some(walk) {
     will_be(@current, @planned, walk, old @planned)
       and @planned.size == max(0, old @planned.size - 1)
   }
 
-  // In a replay, each advance lights the next frame that's sung. If it goes over any, the voices
-  // slide.
+  // In a replay, it lights the next frame that's sung. If it goes over any, the voices slide.
   claim if cue is :advance and old @plan is :replay(whole) and old @step() is some(step) {
     piece.follows(whole, step, if old @can_advance() { @step() } else { none }, @is_looping)
       and (result.is_cut or @step() == step + 1 or @lit()?.chord() == old @lit()?.chord())
   }
 
+  // These cues leave the plan alone.
   claim if cue is :rest | :sing | :toggle_mute | :toggle_loop or old @ignores(cue) {
     @current == old @current and @plan == old @plan and @planned == old @planned
   }
 
-  // Timing starts no sound, calls off nothing, and leaves the flips and the way home as they were.
-  claim if is_about_timing(cue) {
-    @sounding() == old @sounding()
-      and @current?.triangles == old @current?.triangles
-      and @whole_walk()?.triangles == old @whole_walk()?.triangles
-      and @whole_walk()?.flips == old @whole_walk()?.flips
-      and @planned == old @planned
-      and (@plan == old @plan or (@plan is :replay(_) and old @plan is :replay(_)))
+  // --- Ending a plan ---
+
+  claim if cue is :flip(flip) and old @current is some(walk) {
+    @plan is :idle and will_be(@current, @planned, walk, [flip])
   }
+
+  // A replay that's stopped loses none of the walk.
+  claim if cue is :stop { @plan is :idle and @current == old @whole_walk() }
+
+  // --- Keeping the walk ---
+
+  // Unless a cue is meant to replace the walk, it keeps all of it or goes on from the lit triangle.
+  claim if not replaces_the_walk(cue) and old @current is some(walk) {
+    (old @whole_walk() is some(whole) and will_be(@whole_walk(), [], whole, []))
+      or (any flip: Flip { will_be(@whole_walk(), [], walk, [flip]) })
+  }
+
+  // A flip, a branch or a replay leaves the tempo and each frame's length as they were.
+  claim if not replaces_the_walk(cue) and not is_about_timing(cue) {
+    if old @whole_walk() is some(whole) and old @step() is some(step) {
+      @whole_walk() is some(walk)
+        and walk.tempo == whole.tempo
+        and (walk.lengths == whole.lengths or walk.lengths == whole.lengths[..step + 1] + [:one])
+    }
+  }
+
+  // One Undo brings back all of a walk that was cleared, or that a link took the place of.
+  claim if cue is :new_walk | :open(_) and old @whole_walk() is some(whole) { @undone() == whole }
+
+  // --- Lengths, tempo and Loop ---
 
   claim if cue is :set_length(step, length) and old @whole_walk() is some(whole) {
     @whole_walk()?.tempo == whole.tempo
@@ -154,6 +184,19 @@ pub fn Performance.apply(edit self, cue: Cue) -> SoundChange {
     @whole_walk()?.tempo == tempo and @whole_walk()?.lengths == whole.lengths
   }
 
+  claim (@is_looping != old @is_looping) == (cue is :toggle_loop)
+
+  // Timing starts no sound, calls off nothing, and leaves the flips and the way home as they were.
+  claim if is_about_timing(cue) {
+    @sounding() == old @sounding()
+      and @current?.triangles == old @current?.triangles
+      and @whole_walk()?.triangles == old @whole_walk()?.triangles
+      and @whole_walk()?.flips == old @whole_walk()?.flips
+      and @planned == old @planned
+      and (@plan == old @plan or (@plan is :replay(_) and old @plan is :replay(_)))
+  }
+
+  // It's a step for Undo just when it changes the walk.
   claim if is_about_timing(cue) {
     if @whole_walk() == old @whole_walk() {
       @history == old @history
@@ -162,33 +205,7 @@ pub fn Performance.apply(edit self, cue: Cue) -> SoundChange {
     }
   }
 
-  // A flip, a branch or a replay leaves the tempo and each frame's length as they were.
-  claim if cue is not :undo | :new_walk | :make_home | :open(_) and not is_about_timing(cue) {
-    if old @whole_walk() is some(whole) and old @step() is some(step) {
-      @whole_walk() is some(walk)
-        and walk.tempo == whole.tempo
-        and (walk.lengths == whole.lengths or walk.lengths == whole.lengths[..step + 1] + [:one])
-    }
-  }
-
-  // A replay that's stopped loses none of the walk.
-  claim if cue is :stop { @plan is :idle and @current == old @whole_walk() }
-  claim if cue is :replay and old @whole_walk() is some(whole) {
-    will_be(@current, @planned, whole, [])
-  }
-
-  // Unless a cue is meant to replace the walk, it keeps all of it or goes on from the lit triangle.
-  claim if cue is not :undo | :new_walk | :make_home | :open(_) and old @current is some(walk) {
-    (old @whole_walk() is some(whole) and will_be(@whole_walk(), [], whole, []))
-      or (any flip: Flip { will_be(@whole_walk(), [], walk, [flip]) })
-  }
-
-  // One Undo brings back all of a walk that was cleared, or that a link took the place of.
-  claim if cue is :new_walk | :open(_) and old @whole_walk() is some(whole) { @undone() == whole }
-
-  claim if cue is :choose(target) and old @current is none {
-    @current is some(walk) and walk.triangles == [target]
-  }
+  // --- How the light got here ---
 
   // When the light moves, the flip that's shown is the one that it made, or none if it jumped.
   claim if old @lit() is some(left) and @lit() is some(reached) and left != reached {
@@ -201,6 +218,16 @@ pub fn Performance.apply(edit self, cue: Cue) -> SoundChange {
   // While the light stays where it is, no new flip is shown.
   claim if @lit() == old @lit() { @last_move is none or @last_move == old @last_move }
   claim if @current == old @current { @last_move == old @last_move }
+
+  // Only an advance makes a cut. Its subtitle stays until the next one, until another frame is lit,
+  // or until Replay, a link or Undo.
+  claim if cue is :advance and old @can_advance() {
+    result.is_cut == (@last_cut is not none)
+  } else if @lit() != old @lit() or @step() != old @step() or cue is :replay | :open(_) | :undo {
+    not result.is_cut and @last_cut is none
+  } else {
+    not result.is_cut and @last_cut == old @last_cut
+  }
 
   (from, origin, step) = (@sounding(), @lit(), @step())
   (is_advance, passing_step) = (cue is :advance and @can_advance(), @passing_step())
@@ -238,6 +265,9 @@ pub fn Performance.apply(edit self, cue: Cue) -> SoundChange {
   if has_moved or is_advance or cue is :replay | :open(_) | :undo { @last_cut = cut }
   SoundChange { from, to: @sounding(), is_cut: cut is not none }
 }
+
+// Any cue that isn't one of these two kinds has to keep the walk, with its lengths and its tempo.
+spec fn replaces_the_walk(cue: Cue) -> Bool { cue is :open(_) | :make_home | :new_walk | :undo }
 
 spec fn is_about_timing(cue: Cue) -> Bool { cue is :set_length(..) | :set_tempo(_) | :toggle_loop }
 
