@@ -18,9 +18,11 @@ pub type Performance {
   pub readonly plan: Plan = :idle,
   // The flips of the plan that are still to be played.
   pub readonly planned: List<Flip> = [],
-  // The flip that brought the light here. After Undo, that isn't the last flip of the walk.
+  // The flip that brought the light here from next door, for the wall to act out and the subtitle
+  // to tell. After Undo, that isn't the last flip of the walk.
   pub readonly last_move: Move? = none,
-  // This is none unless a replay has just gone over some flips to get here.
+  // The flips that a replay went over to get here, which the subtitle tells instead. A cut can land
+  // next door, so there may be a move as well.
   pub readonly last_cut: Cut? = none,
   pub readonly is_muted: Bool = false,
   pub readonly is_looping: Bool = false,
@@ -219,8 +221,8 @@ pub fn Performance.apply(edit self, cue: Cue) -> SoundChange {
   claim if @lit() == old @lit() { @last_move is none or @last_move == old @last_move }
   claim if @current == old @current { @last_move == old @last_move }
 
-  // Only an advance makes a cut. Its subtitle stays until the next one, until another frame is lit,
-  // or until Replay, a link or Undo.
+  // Only an advance makes a cut. Its subtitle stays until the next advance, until another frame is
+  // lit, or until Replay, a link or Undo.
   claim if cue is :advance and old @can_advance() {
     result.is_cut == (@last_cut is not none)
   } else if @lit() != old @lit() or @step() != old @step() or cue is :replay | :open(_) | :undo {
@@ -229,8 +231,8 @@ pub fn Performance.apply(edit self, cue: Cue) -> SoundChange {
     not result.is_cut and @last_cut == old @last_cut
   }
 
-  (from, origin, step) = (@sounding(), @lit(), @step())
-  (is_advance, passing_step) = (cue is :advance and @can_advance(), @passing_step())
+  from = @sounding()
+  var is_cut = false
   match cue {
     :flip(flip) => @flip(flip)
     :choose(triangle) => @choose(triangle)
@@ -239,9 +241,9 @@ pub fn Performance.apply(edit self, cue: Cue) -> SoundChange {
     :replay => @replay()
     :open(received) => @open(received)
     :make_home => @make_home()
-    :new_walk => @new_walk()
+    :new_walk => @change_to(none)
     :undo => @undo()
-    :advance => @advance()
+    :advance => is_cut = @advance()
     :stop => @stop()
     :rest => @is_resting = true
     :sing => @is_resting = false
@@ -249,21 +251,12 @@ pub fn Performance.apply(edit self, cue: Cue) -> SoundChange {
       @is_muted = not @is_muted
       @is_resting = false
     }
-    :set_length(frame_step, length) => @set_length(frame_step, length)
+    :set_length(step, length) => @set_length(step, length)
     :set_tempo(tempo) => @set_tempo(tempo)
     :toggle_loop => @is_looping = not @is_looping
   }
 
-  // Once a branch has gone on from the lit frame, that's no longer the last, and can be passing.
-  if cue is :flip(_) | :choose(_) | :go_home | :play(_) and passing_step is some(passing) {
-    if edit @current is some(walk) { walk.set_length(passing, :passing) }
-  }
-
-  has_moved = @lit() != origin or @step() != step
-  if has_moved { @last_move = move_between(origin, @lit()) }
-  cut = if is_advance { @cut_from(step) } else { none }
-  if has_moved or is_advance or cue is :replay | :open(_) | :undo { @last_cut = cut }
-  SoundChange { from, to: @sounding(), is_cut: cut is not none }
+  SoundChange { from, to: @sounding(), is_cut }
 }
 
 // Any cue that isn't one of these two kinds has to keep the walk, with its lengths and its tempo.
@@ -304,53 +297,33 @@ pub fn Performance.whole_walk(self) -> Walk? {
 
 pub fn Performance.can_undo(self) -> Bool { @history.can_undo() }
 
-// Shows a walk and sings its chord, as a step that can be undone.
-fn Performance.change_to(edit self, take next: Walk?) {
-  proved require @plan is :idle
-
-  if next != @current { @history.record(@current) }
-  @current = next
-  @is_resting = false
-}
-
 pub fn Performance.can_advance(self) -> Bool {
   not @planned.is_empty() or (@plan is :replay(_) and @is_looping)
 }
 
-// The lit frame, if it has been made passing while a replay was singing it.
-fn Performance.passing_step(self) -> Int? {
-  step = try @step()
-  if @plan is :replay(whole) and whole.lengths[step] == :passing { step } else { none }
-}
-
-fn Performance.cut_from(self, step: Int?) -> Cut? {
-  if @plan is :replay(whole) { piece.cut_between(whole, try step, try @step()) } else { none }
-}
-
-fn Performance.advance(edit self) {
-  if not @can_advance() { return }
-  @is_resting = false
-  if @plan is :replay(whole) and @step() is some(step) {
-    if piece.next_step(whole, step, @is_looping) is some(next) { @replay_from(whole, next) }
-    return
+// Puts a walk on the wall, and calls off the plan. Nothing else moves the light, and no cue calls
+// this twice, so `last_move` is from where the light was last seen.
+fn Performance.show(edit self, take next: Walk?) {
+  if next?.here() != @lit() or next?.flips.size != @step() {
+    @last_move = move_between(@lit(), next?.here())
+    @last_cut = none
   }
 
-  @history.record(@current)
-  if edit @current is some(walk) { walk.flip(@planned.remove(0)) }
-}
-
-fn Performance.replay_from(edit self, take whole: Walk, step: Int) {
-  @current = whole.up_to(step)
-  @planned = whole.flips[step..]
-  @plan = :replay(whole)
-}
-
-// Stops whatever the page is playing by itself. A replay skips to its end, so nothing is lost.
-fn Performance.stop(edit self) {
-  if @plan is :replay(whole) { @current = whole }
+  @current = next
   @plan = :idle
   @planned = []
 }
+
+// Shows a walk and sings its chord, as a step that can be undone.
+fn Performance.change_to(edit self, take next: Walk?) {
+  before = @whole_walk()
+  if next != before { @history.record(before) }
+  @show(next)
+  @is_resting = false
+}
+
+// Stops whatever the page is playing by itself. A replay skips to its end, so nothing is lost.
+fn Performance.stop(edit self) { @show(@whole_walk()) }
 
 // The same, but the light stays where it is, and sings. Undo can bring back the rest of a replay.
 fn Performance.take_over(edit self) {
@@ -360,57 +333,91 @@ fn Performance.take_over(edit self) {
   @is_resting = false
 }
 
-// On a dark wall there's nothing to flip, so the first key lights a triangle.
+// Every flip that's added to a walk is added here. On a dark wall there's nothing to flip, so the
+// first key lights a triangle.
 fn Performance.flip(edit self, which: Flip) {
+  claim if old @current is some(walk) { will_be(@current, [], walk, [which]) }
+  claim if old @lit() is some(left) { @last_move == Move { from: left, flip: which } }
+
+  (some(whole), some(step)) = (@whole_walk(), @step()) else return @change_to(Walk(c_major))
   @take_over()
-  var next = copy @current else return @change_to(Walk(c_major))
-  next.flip(which)
-  @change_to(next)
+  @change_to(whole.branch(step, which))
+}
+
+// Plays the first of these flips, and returns the rest for the caller to plan.
+fn Performance.play_first(edit self, take flips: List<Flip>) -> List<Flip> {
+  if flips.is_empty() { @take_over() } else { @flip(flips.remove(0)) }
+  flips
+}
+
+// Returns true if it made a cut.
+fn Performance.advance(edit self) -> Bool {
+  if not @can_advance() { return false }
+  @is_resting = false
+  if @plan is :replay(whole) and @step() is some(step) {
+    next = piece.next_step(whole, step, @is_looping) else return false
+    cut = piece.cut_between(whole, step, next)
+    @replay_from(whole, next)
+    @last_cut = cut
+  } else {
+    // A flip calls off the plan, so this puts back what's left of it.
+    plan = @plan
+    rest: List<Flip> = @planned[1..]
+    @flip(@planned[0])
+    @plan = plan
+    @planned = rest
+  }
+
+  @last_cut is not none
 }
 
 // The first choice lights a triangle. After that, the light walks to each one that's chosen. Only
 // a flip branches off from a replay, so here and in `go_home` it goes on if there's none to make.
 fn Performance.choose(edit self, triangle: Triangle) {
   @is_resting = false
-  if @plan is :replay(_) and @lit() == triangle { return }
-  @take_over()
   here = @lit() else return @change_to(Walk(triangle))
-  @planned = here.path_to(triangle)
+  if @plan is :replay(_) and here == triangle { return }
+  @planned = @play_first(here.path_to(triangle))
   @plan = :walking_to(triangle)
-  @advance()
 }
 
 fn Performance.go_home(edit self) {
   @is_resting = false
-  if @plan is :replay(whole) and @lit()?.chord() == whole.home() { return }
-  @take_over()
   walk = @current else return
-  @planned = walk.way_home()
+  if @plan is :replay(_) and walk.here().chord() == walk.home() { return }
+  @planned = @play_first(walk.way_home())
   @plan = :walking_home
-  @advance()
 }
 
 // On a dark wall, C major is heard first.
 fn Performance.play(edit self, scene: Scene) {
-  @take_over()
-  was_dark = @current is none
-  if was_dark { @change_to(Walk(c_major)) }
-  @planned = scene.flips()
+  if @current is none {
+    @change_to(Walk(c_major))
+    @planned = scene.flips()
+  } else {
+    @planned = @play_first(scene.flips())
+  }
+
   @plan = :scene(scene)
-  if not was_dark { @advance() }
 }
 
 fn Performance.replay(edit self) {
-  @stop()
+  if @whole_walk() is some(whole) { @replay_from(whole, 0) }
+  @last_cut = none
   @is_resting = false
-  if @current is some(whole) { @replay_from(whole, 0) }
+}
+
+fn Performance.replay_from(edit self, take whole: Walk, step: Int) {
+  @show(whole.up_to(step))
+  @planned = whole.flips[step..]
+  @plan = :replay(whole)
 }
 
 // A browser allows no sound before a click, so a walk from a link arrives in silence.
 fn Performance.open(edit self, take received: Walk) {
-  @stop()
-  @history.record(@current)
-  @current = received
+  @history.record(@whole_walk())
+  @show(received)
+  @last_cut = none
   @is_resting = true
 }
 
@@ -420,14 +427,11 @@ fn Performance.make_home(edit self) {
   if @lit() is some(lit) { @change_to(Walk(lit)) }
 }
 
-fn Performance.new_walk(edit self) {
-  @stop()
-  @change_to(none)
-}
-
 fn Performance.undo(edit self) {
-  @stop()
-  @history.undo(edit @current)
+  var walk = @whole_walk()
+  @history.undo(edit walk)
+  @show(walk)
+  @last_cut = none
   @is_resting = false
 }
 

@@ -73,6 +73,19 @@ pub fn Walk.up_to(self, step: Int) -> Walk {
   Walk { triangles: @triangles[..step + 1], flips: @flips[..step], lengths, tempo: @tempo }
 }
 
+// The walk as far as this step, and then one flip. That frame isn't the last, so it can be passing.
+pub fn Walk.branch(self, step: Int, flip: Flip) -> Walk {
+  require 0 <= step <= @flips.size
+  claim result.flips == @flips[..step] + [flip] and result.start() == @start()
+  claim result.here() == @triangles[step].flipped(flip)
+  claim result.lengths == @lengths[..step + 1] + [:one] and result.tempo == @tempo
+
+  var branched = @up_to(step)
+  branched.flip(flip)
+  branched.lengths[step] = @lengths[step]
+  branched
+}
+
 pub spec fn Walk.is_part_of(self, whole: Walk) -> Bool {
   step = @flips.size
   step <= whole.flips.size
@@ -118,6 +131,11 @@ pub fn Move.to(self) -> Triangle { @from.flipped(@flip) }
 
 // This is none unless the two triangles are lit and share an edge.
 pub fn move_between(origin: Triangle?, target: Triangle?) -> Move? {
+  claim if result is some(move) { origin == move.from and target == move.to() }
+  claim if result is none and origin is some(from) and target is some(to) {
+    from == to or wall.lines_apart(from, to) > 1
+  }
+
   (from, to) = (try origin, try target)
   if from.lines_between(to) > 1 { return none }
   Move { from, flip: try from.flip_toward(to) }
