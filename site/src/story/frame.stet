@@ -5,7 +5,7 @@ import widgets/menus
 import ../player
 import ../rules/chord { Chord }
 import ../rules/timing { Length }
-import ./holding
+import ./strip_use
 
 pub view Frame(
   step: Int,
@@ -38,7 +38,7 @@ pub view Frame(
       </span>
       <span class="length">{length.label}</span>
     }
-    <holding.OpenMenu/>
+    <strip_use.OpenMenu/>
     for choice in Length.all {
       <menus.RadioItem
         checked={choice == length}

@@ -1,23 +1,13 @@
 // The walk as a strip of film, with a frame for each chord.
-import page
 import widgets/list_keys
 import ../player
 import ../rules/span { Span }
 import ../rules/walk { Walk }
 import ./frame { Frame }
-import ./holding
 import ./scoring { Scoring }
+import ./strip_scroll
+import ./strip_use
 import ./tools { Tools }
-
-// A replay is followed from its start. When it's over, the film goes back to its newest frame.
-task wind_on {
-  restart on player.is_replaying
-
-  if player.is_replaying { return holding.let_go() }
-  if page.exists("[role=menu]") { return }
-  await until not holding.is_held
-  Window.scroll("film", 0, 0)
-}
 
 pub view Reel() {
   <section class="reel">
@@ -35,26 +25,26 @@ pub view Reel() {
     <div
       id="film"
       class="film"
-      class.following={player.is_replaying and not holding.is_held}
+      class.following={player.is_replaying and not strip_scroll.is_held}
       tabindex="0"
       role="group"
       aria-label="The chords so far"
       on.keydown={
-        holding.use_film()
+        strip_use.hear_use()
         if event.key is "ArrowLeft" | "ArrowRight" { event.stop_propagation() }
       }
-      on.pointerdown={holding.hear_press(true)}
-      on.pointermove={holding.hear_move(event)}
-      on.pointerup={holding.hear_press(false)}
-      on.pointerleave={holding.hear_leave()}
-      on.touchstart={holding.hear_touch(true)}
-      on.touchend={holding.hear_touch(false)}
-      on.touchcancel={holding.hear_touch(false)}
-      on.wheel={holding.hear_wheel()}
+      on.pointerdown={strip_use.hear_press(true)}
+      on.pointermove={strip_use.hear_move(event)}
+      on.pointerup={strip_use.hear_press(false)}
+      on.pointerleave={strip_use.hear_leave()}
+      on.touchstart={strip_use.hear_touch(true)}
+      on.touchend={strip_use.hear_touch(false)}
+      on.touchcancel={strip_use.hear_touch(false)}
+      on.wheel={strip_use.hear_wheel()}
     >
       if player.whole_walk is some(walk)
           and player.step is some(lit_step)
-          and holding.shown is some(shown) {
+          and strip_scroll.shown is some(shown) {
         <Frames walk={walk} lit_step={lit_step} shown={shown}/>
       } else {
         <p class="leader">"Each chord that you visit will leave a frame here."</p>
