@@ -70,15 +70,12 @@ h1 i { color: var(--gold) }
 
 kbd { border-color: #ffffff55; color: var(--ink); font-weight: 700 }
 
-@media (width < 50rem) and (orientation: portrait), (width < 40rem) and (height >= 31.25rem), (height < 44rem) {
+/* The panel is compact in a short window, and in a narrow one that's upright. */
+@media (height < 44rem), (width < 50rem) and (orientation: portrait) {
   .panel { gap: 0.6rem; padding: 0.6rem 1rem 1rem; background-position-y: -5rem, bottom, top }
   h1, .lead { font-size: 1.1rem }
   .chord-name { height: 2.4rem; font-size: 2rem; line-height: 2.4rem }
   .flip { padding-block: 0.3rem }
   .welcome { min-height: 0; gap: 0.7rem }
   .welcome button { grid-row: 2 }
-}
-
-@media (width < 50rem) and (orientation: portrait), (width < 40rem) and (height >= 31.25rem) {
-  .panel { padding-bottom: 5rem; border: 0 }
 }

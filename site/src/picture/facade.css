@@ -1,25 +1,59 @@
 /*
+ * The room that the picture leaves for the controls above it, and the subtitles below. These sizes
+ * were measured, and the scripts in test/ that check the fit fail if one is too small. When the
+ * panel is below the wall, layout.css gives the controls a size of its own.
+ *
+ * The close view can't make way for the subtitles, so it always leaves room for the longest. The
+ * wide shot can, and leaves enough for a notice, so as to keep its size as those come and go.
+ */
+:global(.stage) { --controls-room: 4.1rem; --wide-subtitles-room: 7.7rem }
+.facade { --close-subtitles-room: 6.8rem }
+
+@container (width < 50rem) { .facade { --close-subtitles-room: 8.3rem } }
+@container (width < 33rem) { .facade { --close-subtitles-room: 9.9rem } }
+
+/* Here the subtitles are in smaller print. */
+@media (width < 50rem), (height < 36rem) {
+  :global(.stage) { --wide-subtitles-room: 6.3rem }
+  .facade { --close-subtitles-room: 5.5rem }
+  @container (21rem <= width < 23rem) { .facade { --close-subtitles-room: 6.2rem } }
+}
+
+/* In a short window the controls are scaled down, and on the smallest stage they're squeezed. */
+@media (height < 30rem) {
+  :global(.stage) { --wide-subtitles-room: 4.4rem }
+  .facade { --controls-room: 2.7rem }
+}
+
+@container (width < 21rem) or (height < 18rem) {
+  .facade { --controls-room: 2.7rem }
+  @media (height < 30rem) { .facade { --controls-room: 1.9rem } }
+}
+
+/*
  * --unit is how long one of the wall's units is on the screen. The close view fills the stage and
  * zooms in, but never so far that a singer could leave it, or reach the controls or the subtitles.
- * The singers go 108 to each side of the light, 128 above it and 133 below.
+ * The singers go 108 to each side of the light, 128 above it and 133 below, and the light can stray
+ * from the middle. facade.stet sets --reach and --slack, from geometry.stet.
  */
 .facade {
   --zoom: 1;
   --lift: 0rem;
-  --slack-x: 78;
-  --slack-y: 90;
+  --stray-x: var(--slack-x);
+  --stray-y: var(--slack-y);
   --middle: calc((100cqh - var(--lift)) / 2);
   --unit: min(
-    var(--zoom) * max(100cqw / 1150, (100cqh + var(--lift)) / 804),
-    50cqw / (108 + var(--slack-x)),
-    (var(--middle) - var(--controls)) / (128 + var(--slack-y)),
-    (100cqh - var(--middle) - var(--words)) / (133 + var(--slack-y))
+    var(--zoom) * max(50cqw / var(--reach-x), (100cqh + var(--lift)) / (2 * var(--reach-y))),
+    50cqw / (108 + var(--stray-x)),
+    (var(--middle) - var(--controls-room)) / (128 + var(--stray-y)),
+    (100cqh - var(--middle) - var(--close-subtitles-room)) / (133 + var(--stray-y))
   );
   position: absolute;
-  inset: calc(var(--middle) - 402 * var(--unit)) auto auto calc(50cqw - 575 * var(--unit));
-  width: calc(1150 * var(--unit));
+  top: calc(var(--middle) - var(--reach-y) * var(--unit));
+  left: calc(50cqw - var(--reach-x) * var(--unit));
+  width: calc(2 * var(--reach-x) * var(--unit));
   max-width: none;
-  height: calc(804 * var(--unit));
+  height: calc(2 * var(--reach-y) * var(--unit));
   overflow: visible;
   user-select: none;
   -webkit-user-select: none;
@@ -42,7 +76,7 @@
 /* With little room, the light stays in the middle of the space above the subtitles. */
 @media (width < 60rem), (height < 40rem), (aspect-ratio > 2.05), (aspect-ratio < 0.8) {
   .world { transform: translate(var(--close-up)) }
-  .facade { --lift: 2.5rem; --slack-x: 0; --slack-y: 0 }
+  .facade { --lift: 2.5rem; --stray-x: 0; --stray-y: 0 }
 }
 
 /* A smaller screen shows less of the wall, so that the nameplates can be read. */
@@ -59,7 +93,15 @@
   .facade { --lift: 4rem; --zoom: 1.3 }
 }
 
-/* The bounds fit between the controls and the subtitles, and the wall spills out to fill the stage. */
+/*
+ * In the wide shot, the stage has a row each for the controls, the shot's bounds and the subtitles.
+ * The wall spills out of its row to fill the stage.
+ */
+:global(.wide-shot) {
+  display: grid;
+  grid-template: auto minmax(4rem, 1fr) minmax(var(--wide-subtitles-room), auto) / minmax(8rem, 1fr);
+}
+
 :global(.wide-shot) .facade { position: static; grid-row: 2; width: 100%; height: 100% }
 :global(.wide-shot) .world { transform: translate(var(--close-up)) }
 

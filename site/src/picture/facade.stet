@@ -23,6 +23,10 @@ pub view Facade() {
   <svg
     class="facade"
     class.waiting={player.current is none and player.knocked is none}
+    style.--reach-x="{geometry.close_reach.x}"
+    style.--reach-y="{geometry.close_reach.y}"
+    style.--slack-x="{geometry.slack.x}"
+    style.--slack-y="{geometry.slack.y}"
     viewBox="{-camera.bounds.x} {-camera.bounds.y} {2 * camera.bounds.x} {2 * camera.bounds.y}"
     preserveAspectRatio={if camera.is_wide { "xMidYMid meet" } else { "xMidYMid slice" }}
     role="img"

@@ -40,13 +40,9 @@ small { width: 1.4rem; font-weight: 700; text-align: center }
 .earlier { margin-right: 0.6rem }
 .later { margin-left: 0.6rem }
 
-/* Another row of controls would take room from the wall, unless the page scrolls. */
+/* Another row of controls would take room from the wall. layout.css adds one if the page scrolls. */
 @media (width < 68rem) {
   .reel { grid-template-areas: "header header" "film scoring" }
-}
-
-@media (width < 50rem) and (orientation: portrait), (width < 40rem) and (height >= 31.25rem) {
-  .reel { grid-template-areas: "header header" "scoring scoring" "film film" }
 }
 
 @media (width < 40rem) {

@@ -1,3 +1,4 @@
+/* If you change the size of these, measure the room for them again, in ../picture/facade.css. */
 .subtitles {
   position: absolute;
   inset: auto 0 0;
