@@ -1,8 +1,28 @@
-import test_tabs { BrowserTab, css, open_tab }
-import ./helpers { SilentSpeaker, chord_name, frame_at, give_tempo, open_and_play, play, singers }
+import test_tabs { BrowserTab, css, open_tab, wait }
+import ./helpers {
+  SilentSpeaker, chord_name, download_midi, frame_at, frames, give_length, give_tempo,
+  open_and_play, play, singers,
+}
 import ./sound/speaker { Speaker }
 
 with test_tabs, Speaker = SilentSpeaker {}
+
+test "README.md's first piece goes as it says" {
+  set_time_limit(120s)
+  tab = open_and_play("p l p h")
+  wait(3s)
+  expect frames(tab) == "C P Cm L A♭ P G♯m L E P Em L C"
+  expect tab.texts(css(".tally")) == ["6 flips · 6 of 24 chords"]
+  give_length(tab, 0, "4 beats")
+  give_length(tab, 1, "passing")
+  give_tempo(tab, "120")
+  tab.click("Replay")
+  file = download_midi(tab)
+  expect file.tempo == 120 and file.beats == 9
+  expect Set.of(file.notes.map(it => it.from)) == Set.of([0, 4, 5, 6, 7, 8])
+  tab.click("Share")
+  expect tab.address() == "/#C-PLPLPL-4011111-120"
+}
 
 test "each key flips C major over one edge" {
   (key, name, windows, corners) = each(
