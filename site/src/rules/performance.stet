@@ -301,29 +301,32 @@ pub fn Performance.can_advance(self) -> Bool {
   not @planned.is_empty() or (@plan is :replay(_) and @is_looping)
 }
 
-// Puts a walk on the wall, and calls off the plan. Nothing else moves the light, and no cue calls
-// this twice, so `last_move` is from where the light was last seen.
-fn Performance.show(edit self, take next: Walk?) {
+// Puts a walk on the wall, calls off the plan, and returns the whole walk that was there. No cue
+// calls this twice, so `last_move` is from where the light was last seen.
+fn Performance.show(edit self, take next: Walk?) -> ignorable Walk? {
   if next?.here() != @lit() or next?.flips.size != @step() {
     @last_move = move_between(@lit(), next?.here())
     @last_cut = none
   }
 
-  @current = next
-  @plan = :idle
+  (before, plan) = (replace(edit @current, next), replace(edit @plan, :idle))
   @planned = []
+  if plan is :replay(whole) { whole } else { before }
 }
 
 // Shows a walk and sings its chord, as a step that can be undone.
 fn Performance.change_to(edit self, take next: Walk?) {
-  before = @whole_walk()
-  if next != before { @history.record(before) }
-  @show(next)
+  before = @show(next)
+  if before != @current { @history.record(before) }
   @is_resting = false
 }
 
 // Stops whatever the page is playing by itself. A replay skips to its end, so nothing is lost.
-fn Performance.stop(edit self) { @show(@whole_walk()) }
+fn Performance.stop(edit self) {
+  if @plan is :replay(whole) { @show(whole) }
+  @plan = :idle
+  @planned = []
+}
 
 // The same, but the light stays where it is, and sings. Undo can bring back the rest of a replay.
 fn Performance.take_over(edit self) {
@@ -333,15 +336,17 @@ fn Performance.take_over(edit self) {
   @is_resting = false
 }
 
-// Every flip that's added to a walk is added here. On a dark wall there's nothing to flip, so the
-// first key lights a triangle.
+// This branches off from a replay. On a dark wall there's nothing to flip, so the first key lights
+// a triangle.
 fn Performance.flip(edit self, which: Flip) {
   claim if old @current is some(walk) { will_be(@current, [], walk, [which]) }
   claim if old @lit() is some(left) { @last_move == Move { from: left, flip: which } }
 
-  (some(whole), some(step)) = (@whole_walk(), @step()) else return @change_to(Walk(c_major))
+  walk = @current else return @change_to(Walk(c_major))
+  step = walk.flips.size
+  next = if @plan is :replay(whole) { whole.branch(step, which) } else { walk.branch(step, which) }
   @take_over()
-  @change_to(whole.branch(step, which))
+  @change_to(next)
 }
 
 // Plays the first of these flips, and returns the rest for the caller to plan.
@@ -360,15 +365,22 @@ fn Performance.advance(edit self) -> Bool {
     @replay_from(whole, next)
     @last_cut = cut
   } else {
-    // A flip calls off the plan, so this puts back what's left of it.
-    plan = @plan
-    rest: List<Flip> = @planned[1..]
-    @flip(@planned[0])
-    @plan = plan
-    @planned = rest
+    @play_next_flip()
   }
 
   @last_cut is not none
+}
+
+// This adds to the walk where it is, since `show` would call off the plan.
+fn Performance.play_next_flip(edit self) {
+  proved require @plan is not :replay(_) and not @planned.is_empty()
+
+  @history.record(@current)
+  edit walk = @current else return
+  flip = @planned.remove(0)
+  @last_move = Move { from: walk.here(), flip }
+  @last_cut = none
+  walk.flip(flip)
 }
 
 // The first choice lights a triangle. After that, the light walks to each one that's chosen. Only
@@ -415,8 +427,8 @@ fn Performance.replay_from(edit self, take whole: Walk, step: Int) {
 
 // A browser allows no sound before a click, so a walk from a link arrives in silence.
 fn Performance.open(edit self, take received: Walk) {
-  @history.record(@whole_walk())
-  @show(received)
+  before = @show(received)
+  @history.record(before)
   @last_cut = none
   @is_resting = true
 }
@@ -428,9 +440,8 @@ fn Performance.make_home(edit self) {
 }
 
 fn Performance.undo(edit self) {
-  var walk = @whole_walk()
-  @history.undo(edit walk)
-  @show(walk)
+  var earlier: Walk? = none
+  if @history.undo(edit earlier) { @show(earlier) } else { @stop() }
   @last_cut = none
   @is_resting = false
 }
