@@ -351,6 +351,15 @@ fn Performance.flip(edit self, which: Flip) {
 
 // Plays the first of these flips, and returns the rest for the caller to plan.
 fn Performance.play_first(edit self, take flips: List<Flip>) -> List<Flip> {
+  // The rest lead to the same triangle as all of them did, and so to the same chord.
+  claim if old @lit() is some(left) and @lit() is some(reached) {
+    wall.destination(reached, result) == wall.destination(left, old flips)
+  }
+
+  claim if old @lit() is some(left) and @lit() is some(reached) {
+    way_home.destination(reached.chord(), result) == way_home.destination(left.chord(), old flips)
+  }
+
   if flips.is_empty() { @take_over() } else { @flip(flips.remove(0)) }
   flips
 }
